@@ -1,0 +1,20 @@
+# Notes
+
+## Open questions
+- **How exact must the fractional figures be?** The best fit's exact fractions grow longer with
+  every store, so they don't suit a large chain. The program works to a fixed precision instead,
+  and keeps each figure within 10^-18 of a unit of the best fit.
+- **May a forecast be negative?** The spec only forbids negative results. Statistical models do
+  give negative forecasts, so they're accepted.
+- **May a file hold several companies?** It's refused, because a second entry with no parent is
+  more likely to be a cell that was left blank by mistake.
+
+## Rules that must always hold
+1. The numbers add up: every parent's final figure is exactly the sum of its children's, at every
+   level.
+2. No store is below zero, before or after rounding.
+3. The fractional figures are the best fit: of all figures that add up and have no store below
+   zero, they have the least sum of weight times squared change.
+4. Each final figure is its fractional figure rounded up or down.
+5. The same file always gives the same result.
+6. A malformed file is refused with the reason. I never get figures for just a part of it.
