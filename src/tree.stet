@@ -46,6 +46,7 @@ pub fn Tree.add_up(self, edit figures: [Integer]) {
 
   for entry in reverse 0..@size() {
     invariant every done in entry..@size() { @adds_up_at(values(figures), done) }
+
     if @is_store(entry) { continue }
     figures[entry] = total(figures[@first_child(entry)..@children_end(entry)])
   }
