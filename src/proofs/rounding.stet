@@ -19,5 +19,6 @@ proof fn adds_up_after_append(tree: Tree, wholes: [Int], shares: [Int], entry: I
   require every done in 0..entry {
     tree.children_end(done) <= wholes.size and tree.adds_up_at(wholes, done)
   }
+
   claim every done in 0..=entry { tree.adds_up_at(wholes + shares, done) }
 }
