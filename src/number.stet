@@ -1,0 +1,46 @@
+// Decimal numbers, read exactly as they're written.
+import big { Integer }
+import system
+
+// Three digits cover whatever a spreadsheet or a script writes. With no limit, a cell of a few
+// bytes could stand for a number that fills the memory.
+pub const max_exponent = 999
+
+// The number `digits / 10^places`.
+pub data Number { digits: Integer, places: Size }
+
+pub fn power_of_ten(exponent: Size) -> Integer { Integer.from_int(10).pow(exponent) }
+
+// Reads a number such as 120, -3.5, .25 or 1.5e-05.
+pub fn parse(text: Str) -> Number? {
+  (mantissa, exponent_text) = text.cut(if text.has('E') { 'E' } else { 'e' })
+  exponent = try (exponent_text else "0").to_int()
+  if not -max_exponent <= exponent <= max_exponent { return none }
+
+  (whole, after_point) = mantissa.cut('.')
+  fraction = after_point else ""
+  if not fraction.bytes.all(byte => byte.is_digit()) { return none }
+
+  digits = try Integer.parse_decimal("{whole}{fraction}", system.no_limit)
+  places = fraction.size - exponent
+  if places < 0 {
+    return Number { digits: digits.mul(power_of_ten(-places)), places: 0 }
+  }
+
+  Number { digits, places }
+}
+
+// Returns the number times 10^places, which is whole.
+pub fn Number.scaled(self, places: Size) -> Integer {
+  require places >= @places
+
+  @digits.mul(power_of_ten(places - @places))
+}
+
+// Returns the number with all its places, and no exponent.
+pub fn Number.decimal(self) -> Text {
+  sign = if @digits.negative { "-" } else { "" }
+  padded = @digits.magnitude.decimal().pad_start(@places + 1, '0')
+  point = padded.size - @places
+  if @places == 0 { "{sign}{padded}" } else { "{sign}{padded[..point]}.{padded[point..]}" }
+}
