@@ -1,0 +1,29 @@
+// What can be wrong with a planner's file, and how it's reported.
+import csv
+import ./number
+
+pub type Mistake =
+  | not_utf8
+  | not_csv(csv.ErrorKind)
+  | missing_column(Text)
+  | no_name
+  | not_a_number(column: Text, cell: Text)
+  | weight_not_positive(Text)
+
+// The failure for a file that can't be reconciled. Each mistake comes with its line.
+pub data Malformed { mistakes: List<(Size, Mistake)> }
+
+pub fn Mistake.message(self) -> Text {
+  match self {
+    :not_utf8 => "the text isn't UTF-8"
+    :not_csv(kind) => "{kind.message()}"
+    :missing_column(column) => "the header has no column \"{column}\""
+    :no_name => "the name is empty"
+    :not_a_number(column, cell) => if cell.is_empty() {
+      "the {column} is empty"
+    } else {
+      "the {column} \"{cell}\" isn't a number like 1200.5 or 1.2e3 (exponents go to {number.max_exponent})"
+    }
+    :weight_not_positive(cell) => "the weight {cell} isn't above zero"
+  }
+}
