@@ -9,6 +9,11 @@ pub type Mistake =
   | no_name
   | not_a_number(column: Text, cell: Text)
   | weight_not_positive(Text)
+  | no_entries
+  | repeated_name(name: Text, first_line: Size)
+  | unknown_parent(Text)
+  | second_company(name: Text, first: Text)
+  | cycle(names: List<Text>)
 
 // The failure for a file that can't be reconciled. Each mistake comes with its line.
 pub data Malformed { mistakes: List<(Size, Mistake)> }
@@ -25,5 +30,11 @@ pub fn Mistake.message(self) -> Text {
       "the {column} \"{cell}\" isn't a number like 1200.5 or 1.2e3 (exponents go to {number.max_exponent})"
     }
     :weight_not_positive(cell) => "the weight {cell} isn't above zero"
+    :no_entries => "there are no entries below the header"
+    :repeated_name(name, first_line) => "the name \"{name}\" is already used on line {first_line}"
+    :unknown_parent(parent) => "the parent \"{parent}\" has no row of its own"
+    :second_company(name, first) =>
+      "\"{name}\" has no parent, but \"{first}\" is already the top of the hierarchy"
+    :cycle(names) => "the parents go in a circle: {names.join(" -> ")}"
   }
 }
