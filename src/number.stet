@@ -37,6 +37,14 @@ pub fn Number.scaled(self, places: Size) -> Integer {
   @digits.mul(power_of_ten(places - @places))
 }
 
+// Returns the nearest number with exactly this many places. A half goes away from zero.
+pub fn Number.rounded(self, places: Size) -> Number {
+  if places >= @places { return Number { digits: @scaled(places), places } }
+  digits = @digits.div_rounded(power_of_ten(@places - places), :half_up)
+    else panic("a power of ten isn't zero")
+  Number { digits, places }
+}
+
 // Returns the number with all its places, and no exponent.
 pub fn Number.decimal(self) -> Text {
   sign = if @digits.negative { "-" } else { "" }

@@ -29,3 +29,5 @@ test "what's written reads back the same" (digits: Int, places: u8) {
 }
 
 expect parse("-1.5")?.scaled(3) == Integer.from_int(-1500)
+expect parse("0.125")?.rounded(2) == parse("0.13")
+expect parse("0.125")?.rounded(4) == parse("0.1250")
