@@ -1,0 +1,47 @@
+#!/bin/sh
+# Runs large files through the built program, $PROGRAM, and checks the printed table against the
+# file. It runs in an empty folder.
+set -eu
+
+# Checks that every entry is printed, that the final figures add up, and that each is at least 0 and
+# its fractional figure rounded. A second run has to print the same.
+check() {
+  "$PROGRAM" "$1" > out
+  "$PROGRAM" "$1" | cmp - out
+  awk -v file="$1" '
+    function wrong(what) { print file ": " what; failed = 1; exit 1 }
+    FNR == 1 { next }
+    FNR == NR { split($0, cells, ","); parent[cells[1]] = cells[2]; next }
+    {
+      name = $(NF - 4); fractional = $(NF - 1); final[name] = $NF
+      if (fractional < 0 || $NF < 0) wrong(name " is negative")
+      if ($NF - fractional >= 1 || fractional - $NF >= 1) wrong(name " is not rounded up or down")
+      if (parent[name] != "") children[parent[name]] += $NF
+    }
+    END {
+      if (failed) exit 1
+      for (name in parent) if (!(name in final)) wrong(name " is missing")
+      for (name in children) if (children[name] != final[name]) wrong(name " does not add up")
+    }
+  ' "$1" out
+}
+
+# 100,000 stores in 1,000 regions. The regions expect much less, so many stores hit zero.
+awk 'BEGIN {
+  print "name,parent,forecast,weight"
+  print "company,,20000000,0.5"
+  for (i = 0; i < 1000; i++) printf "r%d,company,%d,%.15g\n", i, i * 37 % 40000, 1 / (1 + i % 13)
+  for (i = 0; i < 100000; i++)
+    printf "s%d,r%d,%.2f,%.15g\n", i, i % 1000, i * 7919 % 99991 / 100, 1 / (1 + i % 9973)
+}' > wide.csv
+check wide.csv
+grep -q ' 0\.0000  *0$' out
+
+# 50,000 levels, with a store at each.
+awk 'BEGIN {
+  print "name,parent,forecast,weight"
+  print "r0,,1000,1"
+  for (i = 1; i < 50000; i++)
+    printf "r%d,r%d,%d,%d\ns%d,r%d,%d,1\n", i, i - 1, 50000 - i, 1 + i % 7, i, i - 1, i % 5
+}' > deep.csv
+check deep.csv
