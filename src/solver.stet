@@ -107,8 +107,10 @@ pub fn best_fit(problem: Problem) -> List<Integer> {
 
   var solver = Solver.new(problem), figures = solver.store_figures()
   while figures.any(figure => figure.sign() < 0) {
+    // A store that's at zero is held too. Far down a deep tree, a negative figure can be smaller
+    // than a tick, and finding those stores a few at a time would take a round for each few.
     for entry, figure in figures {
-      if figure.sign() < 0 { solver.is_held[entry] = true }
+      if problem.tree.is_store(entry) and figure.sign() <= 0 { solver.is_held[entry] = true }
     }
 
     figures = solver.store_figures()

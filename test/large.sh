@@ -45,3 +45,12 @@ awk 'BEGIN {
     printf "r%d,r%d,%d,%d\ns%d,r%d,%d,1\n", i, i - 1, 50000 - i, 1 + i % 7, i, i - 1, i % 5
 }' > deep.csv
 check deep.csv
+
+# A negative company above 100,000 levels of zeros. Its push fades to less than the solver's
+# precision, which once took a round for every few levels.
+awk 'BEGIN {
+  print "name,parent,forecast,weight"
+  print "r0,,-1000,1"
+  for (i = 1; i < 100000; i++) printf "r%d,r%d,0,1\ns%d,r%d,0,1\n", i, i - 1, i, i - 1
+}' > fading.csv
+check fading.csv
