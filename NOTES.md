@@ -18,3 +18,18 @@
 4. Each final figure is its fractional figure rounded up or down.
 5. The same file always gives the same result.
 6. A malformed file is refused with the reason. I never get figures for just a part of it.
+
+## Other rules
+- Fractional figures are shown to four places, with a half going up, so as shown they may not add up
+  in the last place. One that would look a whole unit from its final figure gets more places.
+- Remainders are rounded to 12 places before they're compared with each other or with a half.
+- A region with no stores listed counts as a store, and so does a company on its own.
+- Columns may be in any order and any case, and other columns are ignored. Blank rows and spaces
+  around a cell are ignored too. Names have to match exactly, including their case.
+- Numbers use a decimal point and no thousands separator. They may have any number of digits, and an
+  exponent from -999 to 999. The table shows them without an exponent.
+- Mistakes are reported in three stages: bad rows (the first mistake in each), then wrong names and
+  parents, then cycles. A stage only runs if those before it found nothing. Reading stops at a row
+  that isn't valid CSV or has the wrong number of cells.
+- Siblings are printed in the file's order. Past 16 levels the indent stops growing, and the level
+  is shown in brackets before the name.
