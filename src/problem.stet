@@ -107,12 +107,6 @@ pub fn Problem.is_settled(self, figures: [Integer]) -> Bool {
   tolerance = @unit.div_rounded(divisor, :floor) else panic("the divisor is positive")
   slopes = @slopes(figures)
   for entry, slope in slopes {
-    invariant every done in 0..entry {
-      if @tree.is_store(done) {
-        is_flat(slopes[done].value(), figures[done].value(), tolerance.value())
-      }
-    }
-
     is_held_at_zero = figures[entry].is_zero() and slope.sign() > 0
     if @tree.is_store(entry) and not is_held_at_zero and slope.abs().compare(tolerance) > 0 {
       return false

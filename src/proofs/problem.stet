@@ -66,22 +66,9 @@ spec fn store_dot(tree: Tree, a: [Int], b: [Int], count: Int) -> Int {
   store_dot(tree, a, b, count - 1) + last
 }
 
-proof fn sum_of_moves(rival: [Int], parts: Int, figures: [Int], start: Int, end: Int) {
-  require rival.size == figures.size and 0 <= start <= end <= rival.size
-  claim moves_to(rival, parts, figures)[start..end].sum()
-    == rival[start..end].sum() - parts * figures[start..end].sum()
-
-  if start < end { sum_of_moves(rival, parts, figures, start, end - 1) }
-}
-
 proof fn moves_add_up(tree: Tree, rival: [Int], parts: Int, figures: [Int]) {
   require tree.adds_up(rival) and tree.adds_up(figures)
   claim tree.adds_up(moves_to(rival, parts, figures))
-  prove every entry in 0..tree.size() {
-    tree.adds_up_at(moves_to(rival, parts, figures), entry)
-  } by {
-    sum_of_moves(rival, parts, figures, tree.first_child(entry), tree.children_end(entry))
-  }
 }
 
 proof fn dot_of_siblings(
@@ -111,7 +98,6 @@ proof fn pulls_reach_stores(tree: Tree, slopes: [Int], pulls: [Int], moves: [Int
   if count > 0 {
     parent = count - 1
     pulls_reach_stores(tree, slopes, pulls, moves, parent)
-    prove passes_slope(tree, slopes, pulls, parent) and tree.adds_up_at(moves, parent)
     dot_of_siblings(slopes, pulls, moves, slopes[parent], tree.starts[parent], tree.starts[count])
   }
 }
@@ -150,7 +136,6 @@ proof fn one_misfit_grows(
   claim weight * (rival - parts * forecast) * (rival - parts * forecast)
       - parts * parts * (weight * (figure - forecast) * (figure - forecast))
     >= move * move + 2 * parts * (pull * move)
-  prove weight * move * move >= move * move
 }
 
 // `slope` can't make `move` gain more than `limit` for each tick that it moves.
@@ -161,9 +146,6 @@ spec fn gains_little(slope: Int, move: Int, parts: Int, limit: Int) -> Bool {
 proof fn flat_gains_little(slope: Int, figure: Int, rival: Int, parts: Int, tolerance: Int) {
   require is_flat(slope, figure, tolerance) and rival >= 0 and parts > 0 and tolerance >= 0
   claim gains_little(slope, rival - parts * figure, parts, parts * tolerance)
-
-  move = rival - parts * figure
-  prove slope * move >= -tolerance * move.abs()
 }
 
 spec fn square(n: Int) -> Int {
@@ -197,7 +179,6 @@ proof fn one_move_costs(
     last = count - 1
     one_move_costs(tree, slopes, moves, parts, limit, entry, last)
     term = if tree.is_store(last) { slopes[last] * moves[last] } else { 0 }
-    prove parts * term >= -limit * moves[last].abs()
     prove moves[last] * moves[last] + 2 * parts * term + square(limit)
       >= square(moves[last].abs() - limit)
   }
@@ -206,7 +187,6 @@ proof fn one_move_costs(
 proof fn root_bound(distance: Int, limit: Int, count: Int) {
   require limit >= 0 and count >= 1 and square(distance - limit) <= count * square(limit)
   claim distance <= (count + 1) * limit
-  prove count * square(limit) <= square(count * limit)
 }
 
 proof fn rival_is_near(
