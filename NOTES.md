@@ -24,8 +24,11 @@
   in the last place. One that would look a whole unit from its final figure gets more places.
 - Remainders are rounded to 12 places before they're compared with each other or with a half.
 - A region with no stores listed counts as a store, and so does a company on its own.
-- Columns may be in any order and any case, and other columns are ignored. Blank rows and spaces
-  around a cell are ignored too. Names have to match exactly, including their case.
+- Columns may be in any order and any case, and other columns are ignored, even if they share a
+  name. Names of entries have to match exactly, including their case.
+- Blank rows are ignored, above the header too, however many blank cells they have. So are spaces
+  and tabs around a cell, inside or outside its quotes. Other kinds of space, such as a no-break
+  one, are ignored too, except that outside a cell's quotes they aren't valid CSV.
 - Numbers use a decimal point and no thousands separator. They may have any number of digits, and an
   exponent from -999 to 999. The table shows them without an exponent.
 - Mistakes are reported in three stages: bad rows (the first mistake in each), then wrong names and

@@ -21,6 +21,45 @@ test "reads a file as a spreadsheet saves it" {
   expect summary(text) == ["2|All|-|10|2"]
 }
 
+test "a blank row is ignored wherever it is, and still counts as a line" {
+  blank = each("", "   ", "\t", "\u{A0}", ",", ",,,", ",,,,,,", " , , , ", "\"\", \" \"")
+  end = each("\n", "\r\n")
+  lines: List<Str> = [blank, header.trim(), blank, "All,,10,1", blank, "a,All,3,2", blank]
+  expect summary(lines.join(end) + each("", end)) == ["4|All|-|10|1", "6|a|All|3|2"]
+}
+
+test "spaces around a cell are ignored, with or without quotes" {
+  expect summary("{header}\u{A0}a b\t,\"\u{3000}c\", 1 ,2\u{A0}") == ["2|a b|c|1|2"]
+  expect summary("{header}A, \"C\",1,1") == ["2|A|C|1|1"]
+  expect summary("{header} \"a, b\" ,\t\" c \"\t, \"1\" , \"2\" \r\n") == ["2|a, b|c|1|2"]
+  expect summary("\u{FEFF} \"name\" , \"parent\",forecast,weight\na,,1,1") == ["2|a|-|1|1"]
+}
+
+test "spaces and quotes inside a quoted cell are kept" {
+  expect summary("{header} \"a, \"\"b\"\" ,\n  \nc\" ,,1,1\nd,,1,1")
+    == ["2|a, \"b\" ,\n  \nc|-|1|1", "5|d|-|1|1"]
+}
+
+test "other columns are ignored, even if they share a name" {
+  expect summary("note,name,parent,,forecast,weight,Note,\nx,a,,x,1,2,x,x") == ["2|a|-|1|2"]
+}
+
+test "reading stops at a row that isn't valid CSV or has the wrong number of cells" {
+  (row, kind) = each(
+    ("a,,1", csv.ErrorKind.wrong_cell_count),
+    ("a,,1,1,", :wrong_cell_count),
+    ("a,,1,200,1", :wrong_cell_count),
+    ("  a  ", :wrong_cell_count),
+    ("a \"b\",,1,1", :bare_quote),
+    ("\u{A0}\"a\",,1,1", :bare_quote),
+    ("\"a\" b,,1,1", :text_after_quote),
+    ("\"a\" \"b\",,1,1", :text_after_quote),
+    (" \"a,,1,1", :unclosed_quote),
+    ("a\rb,,1,1", :bare_cr),
+  )
+  expect mistakes_in("{header},,1,1\n \n{row}\n,,1,1\n") == [(2, :no_name), (4, :not_csv(kind))]
+}
+
 test "every bad row is reported" {
   expect mistakes_in("{header},,1,1\na,,x,1\nb,,1,\nfine,,1,1\nc,,1,0.0\nd,,1,-2\ne,,1\n") == [
     (2, :no_name),
@@ -37,6 +76,8 @@ test "the header has to have each column once" {
     == [(1, :missing_column("parent")), (1, :missing_column("weight"))]
   expect mistakes_in("name,parent,forecast,weight,Weight\n") == [(1, :not_csv(:duplicate_column))]
   expect mistakes_in("").size == 4
+  expect mistakes_in(" \n,,,\n").size == 4
+  expect mistakes_in(",,,\nname,parent,forecast\n") == [(2, :missing_column("weight"))]
 }
 
 test "text that isn't UTF-8 is refused at its line" {
