@@ -1,5 +1,6 @@
 // These tests run the real main on a simulated machine.
 import big { Integer }
+import random
 import tasks
 import server/scenarios { CommandResult, run_command, start_command }
 import ./model
@@ -86,48 +87,117 @@ test "damaged input is reconciled or refused, without a panic or a hang" (
   )
 }
 
-// The values are few and small, so that exact ties and whole figures are common.
-data Row { parent: u8, forecast: Forecast, weight: Weight }
-type Forecast = Int where -3 <= it <= 20
-type Weight = Int where 1 <= it <= 4
-type Rows = List<Row> where 1 <= it.size <= 8
+// The number `digits * 10^exponent`.
+data Value { digits: Int, exponent: Int = 0 }
 
-// Rounds the exact fit as README.md words it. A parent comes before its children in `nodes`.
-fn model_finals(nodes: [model.Node], numerators: [Int], denominator: Int) -> List<Int> {
-  var finals = numerators.map(numerator => numerator / denominator)
-  finals[0] = (2 * numerators[0] + denominator) / (2 * denominator)
-  for parent in 0..nodes.size {
-    if model.is_store(nodes, parent) { continue }
-    children = List.filled_by(nodes.size, at => at).filter(at => nodes[at].parent == parent)
-    spare = finals[parent] - children.sum(at => finals[at])
-    largest_first = children.sorted_by(at => (-(numerators[at] % denominator), at))
-    for at in largest_first[..spare] { finals[at] += 1 }
-  }
+// The first row is the company, and each other one's parent is an earlier row.
+data Row { parent: u8, forecast: Value, weight: Value }
 
-  finals
+const finest_places = 20
+
+fn Value.in_finest_places(self) -> Integer {
+  Integer.from_int(@digits).mul(Integer.from_int(10).pow(finest_places + @exponent))
 }
 
-test "prints the exact model's figures" (rows: Rows) {
-  nodes = List.filled_by(rows.size, at => model.Node {
-    parent: if at == 0 { none } else { Int(rows[at].parent) % at },
-    forecast: Integer.from_int(rows[at].forecast),
-    weight: Integer.from_int(rows[at].weight),
-  })
+fn Value.plain(self) -> Text { model.plain(Integer.from_int(@digits), @exponent) }
 
-  exact = model.exact_fit(nodes)
-  numerators = exact.numerators.map(numerator => numerator.to_int() else panic("it's small"))
-  denominator = exact.denominator.to_int() else panic("it's small")
-  finals = model_finals(nodes, numerators, denominator)
+fn Value.written(self, edit rng: random.Rng) -> Text {
+  if rng.below(2) == 0 { @plain() } else { "{@digits}e{@exponent}" }
+}
 
-  var input = copy header, expected = List<Text>()
-  for at, row in rows {
-    parent = nodes[at].parent.map(above => "n{above}") else ""
-    input += "n{at},{parent},{row.forecast},{row.weight}\n"
-    shown = (20_000 * numerators[at] + denominator) / (2 * denominator)
-    fractional = "{shown / 10_000}.{(shown % 10_000).zero_pad(4)}"
-    expected.push("n{at} {row.weight} {row.forecast} {fractional} {finals[at]}")
+fn shuffled_positions(count: Size, edit rng: random.Rng) -> List<Int> {
+  var positions = List.filled_by(count, at => at)
+  rng.shuffle(edit positions)
+  positions
+}
+
+// Writes the cells as an untidy CSV file: the columns are in any order, and there are quotes,
+// spaces and blank rows here and there.
+fn untidy_csv(rows: [List<Text>], edit rng: random.Rng) -> Text {
+  columns = shuffled_positions(rows[0].size, edit rng)
+  var file = ""
+  for row in rows {
+    file += ["", "", "", "\n", "  \n", ",,,\r\n"][rng.below(6)]
+    for turn, column in columns {
+      (space, quote) = (["", "", " ", "\t"][rng.below(4)], ["", "\""][rng.below(2)])
+      file += "{if turn > 0 { "," } else { "" }}{space}{quote}{row[column]}{quote}{space}"
+    }
+
+    file += ["\n", "\r\n"][rng.below(2)]
   }
 
-  printed = reconciled_table(input)
-  expect printed.lines()[1..].map(line => line.words().list().join(" ")).sorted() == expected
+  file
+}
+
+// Lists the rows in any order, and compares each printed line, and its indent, with the model's.
+fn expect_the_models_table(rows: [Row], seed: u64) {
+  var rng = random.new(seed)
+  order = shuffled_positions(rows.size, edit rng)
+  listed = order.map(at => rows[at])
+  nodes = order.map(at => model.Node {
+    parent: if at == 0 { none } else { order.find(Int(rows[at].parent) % at) },
+    forecast: rows[at].forecast.in_finest_places(),
+    weight: rows[at].weight.in_finest_places(),
+  })
+
+  var cells: List<List<Text>> = [["Name", "parent", "FORECAST", "weight", "note"]]
+  for at, row in listed {
+    parent = nodes[at].parent.map(above => "n{above}") else ""
+    cells.push(["n{at}", parent, row.forecast.written(edit rng), row.weight.written(edit rng), "7"])
+  }
+
+  var fit = model.exact_fit(nodes)
+  fit.denominator = fit.denominator.mul(Integer.from_int(10).pow(finest_places))
+  finals = model.finals(nodes, fit)
+  expected = model.outline(nodes).map(((at, level)) => {
+    given = "{listed[at].weight.plain()} {listed[at].forecast.plain()}"
+    fractional = model.shown(fit.numerators[at], fit.denominator, finals[at])
+    (2 * level, "n{at} {given} {fractional} {finals[at]}")
+  })
+
+  printed = reconciled_table(untidy_csv(cells, edit rng))
+  expect printed.lines()[1..].map(line => (line.skip(0, " "), line.words().list().join(" ")))
+    == expected
+}
+
+// The values are few and small, so that exact ties and whole figures are common.
+data SmallRow { parent: u8, forecast: SmallForecast, weight: SmallWeight }
+type SmallForecast = Int where -3 <= it <= 20
+type SmallWeight = Int where 1 <= it <= 4
+type SmallRows = List<SmallRow> where 1 <= it.size <= 8
+
+test "prints the exact model's table for small whole numbers" (rows: SmallRows, seed: u64) {
+  expect_the_models_table(
+    rows.map(row => Row {
+      parent: row.parent,
+      forecast: Value { digits: row.forecast },
+      weight: Value { digits: row.weight },
+    }),
+    seed,
+  )
+}
+
+type Parents = List<u8> where 1 <= it.size <= 8
+type Spread = Int where 0 <= it <= finest_places
+
+// Each number has up to six digits, and an exponent from `-spread` to `spread`.
+fn random_value(lowest: Int, spread: Spread, edit rng: random.Rng) -> Value {
+  limit = 10.pow(1 + rng.below(6))
+  Value { digits: lowest + rng.below(limit), exponent: rng.below(2 * spread + 1) - spread }
+}
+
+test "prints the exact model's table for decimals of any size" (
+  parents: Parents,
+  forecast_spread: Spread,
+  weight_spread: Spread,
+  seed: u64,
+) {
+  var rng = random.new(seed)
+  rows = parents.map(parent => Row {
+    parent,
+    forecast: random_value(lowest: -5, forecast_spread, edit rng),
+    weight: random_value(lowest: 1, weight_spread, edit rng),
+  })
+
+  expect_the_models_table(rows, seed)
 }

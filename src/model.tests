@@ -1,7 +1,8 @@
-// The best fit as SPEC.md words it, slowly and in exact fractions. It uses none of the program.
+// The figures as SPEC.md, README.md and NOTES.md word them, slowly and in exact fractions. It uses
+// none of the program.
 //
 // For each choice of stores to leave at zero, it solves the normal equations for the others. Of the
-// answers that have no negative store, it keeps the one with the least weighted squared change.
+// answers that have no negative store, the best fit has the least weighted squared change.
 import big { Integer }
 
 pub data Node { parent: Int?, forecast: Integer, weight: Integer }
@@ -87,4 +88,64 @@ pub fn exact_fit(nodes: [Node]) -> Fractions {
   }
 
   best
+}
+
+// Returns `numerator / denominator` in units of 10^-places. A half goes up.
+fn to_places(numerator: Integer, denominator: Integer, places: Size) -> Integer {
+  scaled = numerator.mul(Integer.from_int(10).pow(places))
+  floor(scaled.mul_int(2).add(denominator), denominator.mul_int(2))
+}
+
+fn floor(numerator: Integer, denominator: Integer) -> Integer {
+  numerator.div_rounded(denominator, :floor) else panic("a denominator is positive")
+}
+
+// Returns each node and its level, in the order that's printed. `nodes` are in the file's order.
+pub fn outline(nodes: [Node], parent: Int? = none, level: Int = 0) -> List<(Int, Int)> {
+  children_of(nodes, parent).flat_map(at => [(at, level)] + outline(nodes, at, level + 1))
+}
+
+fn children_of(nodes: [Node], parent: Int?) -> List<Int> {
+  List.filled_by(nodes.size, at => at).filter(at => nodes[at].parent == parent)
+}
+
+// Rounds the fit as README.md and NOTES.md word it.
+pub fn finals(nodes: [Node], fit: Fractions) -> List<Integer> {
+  var wholes = fit.numerators.map(numerator => floor(numerator, fit.denominator))
+  remainders = List.filled_by(nodes.size, at => {
+    rest = fit.numerators[at].sub(wholes[at].mul(fit.denominator))
+    to_places(rest, fit.denominator, 12).to_int() else panic("it's at most 10^12")
+  })
+
+  for (node, level) in outline(nodes) {
+    if level == 0 and remainders[node] >= 500_000_000_000 { wholes[node] = wholes[node].add_int(1) }
+    children = children_of(nodes, node)
+    if children.is_empty() { continue }
+    spare = wholes[node].sub(sum_over(children.size, i => wholes[children[i]])).to_int()
+      else panic("there's at most a unit for each child")
+    largest_first = children.sorted_by(at => (-remainders[at], at))
+    for at in largest_first[..spare] { wholes[at] = wholes[at].add_int(1) }
+  }
+
+  wholes
+}
+
+// Returns `digits * 10^exponent` without an exponent.
+pub fn plain(digits: Integer, exponent: Int) -> Text {
+  if exponent >= 0 { return "{digits.mul(Integer.from_int(10).pow(exponent))}" }
+  parts = digits.abs().div_rem_floor(Integer.from_int(10).pow(-exponent)) else panic("it isn't 0")
+  sign = if digits.sign() < 0 { "-" } else { "" }
+  "{sign}{parts.quotient}.{"{parts.remainder}".pad_start(-exponent, '0')}"
+}
+
+// Returns a fractional figure as NOTES.md says that it's shown beside the final figure `whole`.
+pub fn shown(numerator: Integer, denominator: Integer, whole: Integer) -> Text {
+  var places = 4
+  loop {
+    digits =
+      to_places(to_places(numerator, denominator, places + 8), Integer.from_int(10.pow(8)), 0)
+    unit = Integer.from_int(10).pow(places)
+    if digits.sub(whole.mul(unit)).abs().compare(unit) < 0 { return plain(digits, -places) }
+    places += 1
+  }
 }
