@@ -3,17 +3,67 @@ import ./mistakes { Malformed, Mistake }
 import ./sheet { Entry }
 import ./tree { Tree }
 
+part proofs/hierarchy
+
 // The entries are in the tree's order, and siblings are in the file's.
-pub data Hierarchy { tree: Tree, entries: List<Entry> } where entries.size == tree.size()
+pub type Hierarchy { pub readonly tree: Tree, pub readonly entries: List<Entry> }
+  where entries.size == tree.size()
+  claim @entries.all_distinct(entry => entry.name)
+  claim has_named_parents(@tree, @entries)
+
+// The top of the tree names no parent, and each entry's children are just those that name it.
+pub spec fn has_named_parents(tree: Tree, entries: [Entry]) -> Bool {
+  entries.size == tree.size() and entries[0].parent is none and every child in 0..entries.size {
+    every parent in 0..entries.size {
+      tree.is_child(child, parent) == (entries[child].parent == entries[parent].name)
+    }
+  }
+}
+
+// Of two neighbors with the same parent, the earlier one is earlier in the file too.
+spec fn keeps_sibling_order(linked: [Entry], file: [Entry]) -> Bool {
+  every at in 1..linked.size {
+    if linked[at - 1].parent == linked[at].parent {
+      file.find(linked[at - 1]) is some(first)
+        and file.find(linked[at]) is some(next)
+        and first < next
+    }
+  }
+}
 
 // Returns the position of each entry's parent. Names have to be unique, each parent has to exist,
 // and at most one entry may have none.
 fn find_parents(entries: [Entry]) -> List<Int?> {
+  claim if succeeds {
+    entries.all_distinct(entry => entry.name) and are_parents(entries, result)
+  }
+
+  claim if succeeds { has_one_top_at_most(result) }
+
   var positions = Map<Text, Int>()
-  for at, entry in entries { _ = positions.get_or_insert(entry.name, at) }
+  for at, entry in entries {
+    invariant every name, first in positions { 0 <= first < at and entries[first].name == name }
+
+    _ = positions.get_or_insert(entry.name, at)
+  }
 
   var parents = List<Int?>(), found = List<(Size, Mistake)>(), company: Str? = none
   for at, entry in entries {
+    invariant parents.size == at
+    invariant if found.is_empty() {
+      every i in 0..at { positions.get(entries[i].name) == i }
+    }
+
+    invariant if found.is_empty() {
+      every i in 0..at { is_parent(entries, i, parents[i]) }
+    }
+
+    invariant if found.is_empty() and company is none {
+      every i in 0..at { parents[i] is not none }
+    }
+
+    invariant if found.is_empty() { has_one_top_at_most(parents) }
+
     first = positions[entry.name]
     if first != at {
       found.push((entry.line, :repeated_name(entry.name, entries[first].line)))
@@ -54,26 +104,51 @@ fn find_cycles(entries: [Entry], parents: [Int?]) -> List<(Size, Mistake)> {
   found
 }
 
+// Numbers the entries level by level. Returns the tree, and each number's position in the file.
+// There can't be any cycles.
+fn number_by_level(parents: [Int?]) -> (Tree, List<Int>) {
+  proved require has_one_top_at_most(parents)
+  claim is_numbering(parents, result.0, result.1)
+
+  var children = List.filled(parents.size, List<Int>()), order = List<Int>()
+  for at, parent in parents {
+    invariant children.size == parents.size
+    invariant every above in 0..parents.size { are_children(parents, above, children[above], at) }
+    invariant order.size <= 1 and every top in order { 0 <= top < at and parents[top] is none }
+
+    if parent is some(above) { children[above].push(at) } else { order.push(at) }
+  }
+
+  // With no cycles, there's one company and every entry is below it.
+  var starts: List<Size> = [1]
+  spec var aboves: [Int] = [0]
+  for at in 0..parents.size {
+    invariant starts.size == at + 1
+    invariant at == 0 and order.size == 0 or is_numbered_so_far(parents, starts, order, aboves)
+
+    below = children[order[at]]
+    proof numbered_after_children(parents, starts, order, aboves, below)
+    spec aboves = aboves + range_list(0, below.size).map(_ => at)
+    order.extend(below)
+    starts.push(order.size)
+  }
+
+  (Tree { starts }, order)
+}
+
 pub fn link(entries: [Entry]) -> Hierarchy {
-  // No entry is dropped.
-  claim if succeeds { result.entries.size == entries.size }
+  // No entry is dropped, repeated or changed.
+  claim if succeeds { is_permutation(result.entries, entries) }
+  claim if succeeds { keeps_sibling_order(result.entries, entries) }
 
   if entries.is_empty() { fail Malformed { mistakes: [(1, :no_entries)] } }
   parents = find_parents(entries)
   cycles = find_cycles(entries, parents)
   if not cycles.is_empty() { fail Malformed { mistakes: cycles } }
 
-  var children = List.filled(entries.size, List<Int>()), order = List<Int>()
-  for at, parent in parents {
-    if parent is some(above) { children[above].push(at) } else { order.push(at) }
-  }
-
-  // With no cycles, there's one company and every entry is below it.
-  var starts: List<Size> = [1]
-  for at in 0..entries.size {
-    order.extend(children[order[at]])
-    starts.push(order.size)
-  }
-
-  Hierarchy { tree: Tree { starts }, entries: order.map(at => entries[at]) }
+  (shape, order) = number_by_level(parents)
+  linked = order.map(at => entries[at])
+  proof numbering_keeps_parents(entries, parents, shape, order, linked)
+  proof numbering_keeps_entries(entries, order, linked)
+  Hierarchy { tree: shape, entries: linked }
 }

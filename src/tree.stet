@@ -17,6 +17,20 @@ pub fn Tree.first_child(self, entry: Int) -> Size { @starts[entry] }
 pub fn Tree.children_end(self, entry: Int) -> Size { @starts[entry + 1] }
 pub fn Tree.is_store(self, entry: Int) -> Bool { @first_child(entry) == @children_end(entry) }
 
+pub spec fn Tree.is_child(self, child: Int, parent: Int) -> Bool {
+  0 <= parent < @size() and @first_child(parent) <= child < @children_end(parent)
+}
+
+// Every entry but the company has exactly one parent, which comes before it.
+pub spec fn Tree.parent_of(self, child: Int) -> Int {
+  claim if 0 < child < @size() { 0 <= result < child and @is_child(child, result) }
+  claim every parent in 0..@size() {
+    if @is_child(child, parent) { 0 < child < @size() and result == parent }
+  }
+
+  (@starts.find_where(start => start > child) else 0) - 1
+}
+
 pub spec fn values(figures: [Integer]) -> [Int] { figures.map(figure => figure.value()) }
 
 pub spec fn Tree.adds_up_at(self, figures: [Int], entry: Int) -> Bool {
