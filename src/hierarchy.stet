@@ -31,6 +31,27 @@ spec fn keeps_sibling_order(linked: [Entry], file: [Entry]) -> Bool {
   }
 }
 
+// Names are unique, and each entry is one level below the entry that it names as its parent, but
+// for just one that names none.
+spec fn is_well_formed(entries: [Entry], levels: [Int]) -> Bool {
+  levels.size == entries.size > 0
+    and entries.all_distinct(entry => entry.name)
+    and has_one_company_at_most(entries)
+    and every at, entry in entries {
+      entry.parent is none or any above in 0..entries.size {
+        entry.parent == entries[above].name and levels[at] == levels[above] + 1
+      }
+    }
+}
+
+spec fn has_one_company_at_most(entries: [Entry]) -> Bool {
+  every i in 0..entries.size {
+    every j in 0..i {
+      entries[i].parent is not none or entries[j].parent is not none
+    }
+  }
+}
+
 // Returns the position of each entry's parent. Names have to be unique, each parent has to exist,
 // and at most one entry may have none.
 fn find_parents(entries: [Entry]) -> List<Int?> {
@@ -39,10 +60,12 @@ fn find_parents(entries: [Entry]) -> List<Int?> {
   }
 
   claim if succeeds { has_one_top_at_most(result) }
+  claim if has_good_names(entries) { succeeds }
 
   var positions = Map<Text, Int>()
   for at, entry in entries {
     invariant every name, first in positions { 0 <= first < at and entries[first].name == name }
+    invariant every i in 0..at { positions.has(entries[i].name) }
 
     _ = positions.get_or_insert(entry.name, at)
   }
@@ -63,6 +86,8 @@ fn find_parents(entries: [Entry]) -> List<Int?> {
     }
 
     invariant if found.is_empty() { has_one_top_at_most(parents) }
+    invariant company is none or any i in 0..at { entries[i].parent is none }
+    invariant if has_good_names(entries) { found.is_empty() }
 
     first = positions[entry.name]
     if first != at {
@@ -86,10 +111,23 @@ fn find_parents(entries: [Entry]) -> List<Int?> {
 // Follows the parents up from each entry in turn, and stops at an entry that was seen before. If
 // that was on the same walk, it's in a cycle.
 fn find_cycles(entries: [Entry], parents: [Int?]) -> List<(Size, Mistake)> {
+  proved require parents.size == entries.size
+  claim every levels: [Int] {
+    if are_levels(parents, levels) { result.is_empty() }
+  }
+
   var found = List<(Size, Mistake)>(), is_seen = List.filled(entries.size, false)
   for start in 0..entries.size {
+    invariant every levels: [Int] {
+      if are_levels(parents, levels) { found.is_empty() }
+    }
+
     var walk = List<Int>(), next: Int? = start
     while next is some(at) and not is_seen[at] {
+      invariant every levels: [Int] {
+        if are_levels(parents, levels) and next is some(top) { is_above_all(levels, top, walk) }
+      }
+
       is_seen[at] = true
       walk.push(at)
       next = parents[at]
@@ -141,8 +179,17 @@ pub fn link(entries: [Entry]) -> Hierarchy {
   claim if succeeds { is_permutation(result.entries, entries) }
   claim if succeeds { keeps_sibling_order(result.entries, entries) }
 
+  // A well-formed hierarchy isn't refused.
+  claim every levels: [Int] {
+    if is_well_formed(entries, levels) { succeeds }
+  }
+
   if entries.is_empty() { fail Malformed { mistakes: [(1, :no_entries)] } }
   parents = find_parents(entries)
+  prove every levels: [Int] {
+    if is_well_formed(entries, levels) { are_levels(parents, levels) }
+  }
+
   cycles = find_cycles(entries, parents)
   if not cycles.is_empty() { fail Malformed { mistakes: cycles } }
 

@@ -25,6 +25,24 @@ spec fn has_one_top_at_most(parents: [Int?]) -> Bool {
   }
 }
 
+spec fn has_good_names(entries: [Entry]) -> Bool {
+  entries.all_distinct(entry => entry.name)
+    and has_one_company_at_most(entries)
+    and every entry in entries {
+      entry.parent is none or any above in entries { entry.parent == above.name }
+    }
+}
+
+spec fn are_levels(parents: [Int?], levels: [Int]) -> Bool {
+  levels.size == parents.size and every at, parent in parents {
+    if parent is some(above) { 0 <= above < levels.size and levels[above] < levels[at] }
+  }
+}
+
+spec fn is_above_all(levels: [Int], top: Int, walk: [Int]) -> Bool {
+  0 <= top < levels.size and every at in walk { 0 <= at < levels.size and levels[top] < levels[at] }
+}
+
 // Each of `children` is among the first `count` entries and has this parent, and none is repeated.
 spec fn are_children(parents: [Int?], parent: Int, children: [Int], count: Int) -> Bool {
   count <= parents.size and every i in 0..children.size {
