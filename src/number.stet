@@ -9,7 +9,18 @@ pub const max_exponent = 999
 // The number `digits / 10^places`.
 pub data Number { digits: Integer, places: Size }
 
-pub fn power_of_ten(exponent: Size) -> Integer { Integer.from_int(10).pow(exponent) }
+pub spec fn ten_to(exponent: Int) -> Int { big.power(10, exponent) }
+
+// The number is exactly `numerator / denominator`.
+pub spec fn Number.is_fraction(self, numerator: Int, denominator: Int) -> Bool {
+  denominator > 0 and @digits.value() * denominator == numerator * ten_to(@places)
+}
+
+pub fn power_of_ten(exponent: Size) -> Integer {
+  claim result.value() == ten_to(exponent)
+
+  Integer.from_int(10).pow(exponent)
+}
 
 // Reads a number such as 120, -3.5, .25 or 1.5e-05.
 pub fn parse(text: Str) -> Number? {
@@ -33,7 +44,9 @@ pub fn parse(text: Str) -> Number? {
 // Returns the number times 10^places, which is whole.
 pub fn Number.scaled(self, places: Size) -> Integer {
   require places >= @places
+  claim @is_fraction(result.value(), ten_to(places))
 
+  proof big.exponents_add(10, places - @places, @places)
   @digits.mul(power_of_ten(places - @places))
 }
 

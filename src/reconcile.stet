@@ -1,17 +1,60 @@
 // From a hierarchy's forecasts to its fractional and final figures.
 import big { Integer }
 import ./hierarchy { Hierarchy }
-import ./number { Number }
+import ./number { Number, ten_to }
 import ./problem { Problem }
 import ./rounding { is_rounding, round_to_units }
+import ./sheet { Entry }
 import ./solver
-import ./tree { values }
+import ./tree { Tree, values }
+
+part proofs/reconcile
 
 // `fractional` is in ticks, and `whole` is in units.
 data Figures { fractional: List<Integer>, whole: List<Integer> }
 
 // An entry's results.
 pub data Outcome { fractional: Number, whole: Integer }
+
+spec fn ticks_of(outcomes: [Outcome]) -> [Int] {
+  outcomes.map(outcome => outcome.fractional.digits.value())
+}
+
+spec fn wholes_of(outcomes: [Outcome]) -> [Int] { outcomes.map(outcome => outcome.whole.value()) }
+
+// The sum of the figures of those entries that name this parent.
+spec fn sum_below(entries: [Entry], figures: [Int], parent: Text) -> Int {
+  range_list(0, min(entries.size, figures.size))
+    .sum(at => if entries[at].parent == parent { figures[at] } else { 0 })
+}
+
+// An entry that others name as their parent has the sum of their figures.
+spec fn adds_up(entries: [Entry], figures: [Int]) -> Bool {
+  figures.size == entries.size and every at, entry in entries {
+    if any child in entries { child.parent == entry.name } {
+      figures[at] == sum_below(entries, figures, entry.name)
+    }
+  }
+}
+
+// The fractional figures are the best fit of `posed`, which is the hierarchy's own problem.
+spec fn is_best_fit_of(posed: Problem, input: Hierarchy, outcomes: [Outcome]) -> Bool {
+  (any weight_places: Size { stands_for(posed, input, weight_places) })
+    and outcomes.all(outcome => ten_to(outcome.fractional.places) == posed.unit.value())
+    and posed.is_best_fit(ticks_of(outcomes))
+}
+
+// Rules 1 to 4 of NOTES.md, in terms of the entries' own names and numbers.
+pub spec fn is_reconciled(input: Hierarchy, outcomes: [Outcome]) -> Bool {
+  adds_up(input.entries, wholes_of(outcomes))
+    and adds_up(input.entries, ticks_of(outcomes))
+    and (any posed: Problem { is_best_fit_of(posed, input, outcomes) })
+    and every outcome in outcomes {
+      ticks = outcome.fractional.digits.value()
+      whole = outcome.whole.value()
+      ticks >= 0 and whole >= 0 and is_rounding(whole, ticks, ten_to(outcome.fractional.places))
+    }
+}
 
 fn solve(posed: Problem) -> Figures {
   // Every parent is the sum of its children, before and after rounding.
@@ -34,8 +77,20 @@ fn solve(posed: Problem) -> Figures {
   Figures { fractional, whole }
 }
 
-// Returns an outcome for each entry, in the same order.
-pub fn reconcile(input: Hierarchy) -> List<Outcome> {
+// The problem has the hierarchy's tree and exactly its forecasts, and its weights are the
+// hierarchy's times 10^weight_places.
+spec fn stands_for(posed: Problem, input: Hierarchy, weight_places: Int) -> Bool {
+  posed.tree == input.tree and every at, entry in input.entries {
+    entry.forecast.is_fraction(posed.forecasts[at].value(), posed.unit.value())
+      and entry.weight.is_fraction(posed.weights[at].value(), ten_to(weight_places))
+  }
+}
+
+// Returns the hierarchy's problem in whole numbers, and how many decimal places a tick has.
+fn pose(input: Hierarchy) -> (Problem, Size) {
+  claim result.0.unit.value() == ten_to(result.1)
+  claim any weight_places: Size { stands_for(result.0, input, weight_places) }
+
   var weight_places = 0, forecast_places = 0
   for entry in input.entries {
     weight_places = max(weight_places, entry.weight.places)
@@ -44,15 +99,34 @@ pub fn reconcile(input: Hierarchy) -> List<Outcome> {
 
   weights = input.entries.map(entry => entry.weight.scaled(weight_places))
   places = max(forecast_places, solver.places_needed(weights))
-  figures = solve(Problem {
+  posed = Problem {
     tree: input.tree,
     unit: number.power_of_ten(places),
     forecasts: input.entries.map(entry => entry.forecast.scaled(places)),
     weights,
-  })
+  }
 
-  List.filled_by(input.entries.size, at => Outcome {
+  prove stands_for(posed, input, weight_places)
+  (posed, places)
+}
+
+// Returns an outcome for each entry, in the same order.
+pub fn reconcile(input: Hierarchy) -> List<Outcome> {
+  claim is_reconciled(input, result)
+
+  (posed, places) = pose(input)
+  figures = solve(posed)
+  outcomes = List.filled_by(input.entries.size, at => Outcome {
     fractional: Number { digits: figures.fractional[at], places },
     whole: figures.whole[at],
   })
+
+  prove ticks_of(outcomes) == values(figures.fractional)
+  prove wholes_of(outcomes) == values(figures.whole)
+  proof adds_up_by_name(input, ticks_of(outcomes))
+  proof adds_up_by_name(input, wholes_of(outcomes))
+  proof none_is_negative(input.tree, ticks_of(outcomes), 0)
+  proof none_is_negative(input.tree, wholes_of(outcomes), 0)
+  prove is_best_fit_of(posed, input, outcomes)
+  outcomes
 }
