@@ -3,6 +3,7 @@ import big { Integer }
 import unicode
 import ./hierarchy { Hierarchy }
 import ./number { Number, power_of_ten }
+import ./outline { outline_of }
 import ./reconcile { Outcome }
 
 const usual_places = 4
@@ -36,19 +37,16 @@ pub fn table_of(input: Hierarchy, outcomes: [Outcome]) -> Text {
   require outcomes.size == input.entries.size
 
   var rows: List<List<Text>> = [["name", "weight", "original", "fractional", "final"]]
-  var pending: List<(Int, Int)> = [(0, 0)]
-  while pending.pop() is some((at, level)) {
+  for place in outline_of(input.tree) {
+    at = place.entry
     entry = input.entries[at]
     rows.push([
-      indented(entry.name, level),
+      indented(entry.name, place.level),
       entry.weight.decimal(),
       entry.forecast.decimal(),
       shown_fractional(outcomes[at]).decimal(),
       outcomes[at].whole.decimal(),
     ])
-    for child in reverse input.tree.first_child(at)..input.tree.children_end(at) {
-      pending.push((child, level + 1))
-    }
   }
 
   unicode.format_table(rows, [:left, :right, :right, :right, :right])
