@@ -2,9 +2,13 @@
 import big { Integer }
 import unicode
 import ./hierarchy { Hierarchy }
-import ./number { Number, power_of_ten }
-import ./outline { outline_of }
-import ./reconcile { Outcome }
+import ./number { Number, power_of_ten, ten_to }
+import ./outline { Place, is_outline, outline_of }
+import ./reconcile { Outcome, is_reconciled }
+import ./rounding { is_rounding }
+import ./sheet { Entry }
+
+part proofs/report
 
 const usual_places = 4
 
@@ -15,11 +19,67 @@ const guard_places = 8
 // Deeper entries show their level as a number, or a long chain's table would be mostly spaces.
 const max_indent_levels = 16
 
+// `shown` is the fractional figure itself. Or it's that rounded up or down to four places or more,
+// and is less than a unit from the final figure.
+spec fn is_shown_as(outcome: Outcome, shown: Number) -> Bool {
+  exact = outcome.fractional
+  shown == exact
+    or shown.places >= 4
+      and is_rounding(
+        shown.digits.value(),
+        exact.digits.value() * ten_to(shown.places),
+        ten_to(exact.places),
+      )
+      and is_rounding(outcome.whole.value(), shown.digits.value(), ten_to(shown.places))
+}
+
+spec fn is_indented(cell: [u8], name: [u8], level: Int) -> Bool {
+  if level <= 16 { return cell == repeated_byte(' ', 2 * level) + name }
+  cell == repeated_byte(' ', 32) + "[" + signed_decimal(level) + "] " + name
+}
+
+spec fn is_row_of(row: [Text], entry: Entry, outcome: Outcome, level: Int) -> Bool {
+  row.size == 5
+    and is_indented(row[0], entry.name, level)
+    and entry.weight.is_written_as(row[1])
+    and entry.forecast.is_written_as(row[2])
+    and (any shown: Number { is_shown_as(outcome, shown) and shown.is_written_as(row[3]) })
+    and row[4] == signed_decimal(outcome.whole.value())
+}
+
+// Below the header, each place has a row with its own entry's name, numbers and figures.
+spec fn is_table_of(
+  rows: [List<Text>],
+  input: Hierarchy,
+  outcomes: [Outcome],
+  places: [Place],
+) -> Bool {
+  is_outline(input.tree, places)
+    and outcomes.size == input.entries.size
+    and rows.size == places.size + 1
+    and rows[0] == ["name", "weight", "original", "fractional", "final"]
+    and every at, place in places {
+      is_row_of(rows[at + 1], input.entries[place.entry], outcomes[place.entry], place.level)
+    }
+}
+
 // Returns the figure to four places, or to more if that would put it a whole unit from the final
 // figure, as 0.00003 rounded up to 1 would be.
 fn shown_fractional(outcome: Outcome) -> Number {
+  claim is_shown_as(outcome, result)
+
   for places in usual_places..outcome.fractional.places {
-    shown = outcome.fractional.rounded(places + guard_places).rounded(places)
+    guarded = outcome.fractional.rounded(places + guard_places)
+    shown = guarded.rounded(places)
+    proof big.exponents_add(10, places, guard_places)
+    proof rounded_twice(
+      outcome.fractional.digits.value(),
+      ten_to(outcome.fractional.places),
+      guarded.digits.value(),
+      ten_to(guard_places),
+      shown.digits.value(),
+      ten_to(places),
+    )
     unit = power_of_ten(places)
     if shown.digits.sub(outcome.whole.mul(unit)).abs().compare(unit) < 0 { return shown }
   }
@@ -28,26 +88,55 @@ fn shown_fractional(outcome: Outcome) -> Number {
 }
 
 fn indented(name: Str, level: Int) -> Text {
+  claim is_indented(result, name, level)
+
   indent = "  ".repeat(min(level, max_indent_levels))
   if level <= max_indent_levels { "{indent}{name}" } else { "{indent}[{level}] {name}" }
 }
 
-// Each entry is followed by its children, indented and in the file's order.
-pub fn table_of(input: Hierarchy, outcomes: [Outcome]) -> Text {
-  require outcomes.size == input.entries.size
+fn row_of(entry: Entry, outcome: Outcome, level: Int) -> List<Text> {
+  claim is_row_of(result, entry, outcome, level)
+
+  [
+    indented(entry.name, level),
+    entry.weight.decimal(),
+    entry.forecast.decimal(),
+    shown_fractional(outcome).decimal(),
+    outcome.whole.decimal(),
+  ]
+}
+
+fn rows_of(input: Hierarchy, outcomes: [Outcome]) -> List<List<Text>> {
+  proved require outcomes.size == input.entries.size
+  claim is_table_of(result, input, outcomes, outline_of(input.tree))
 
   var rows: List<List<Text>> = [["name", "weight", "original", "fractional", "final"]]
-  for place in outline_of(input.tree) {
-    at = place.entry
-    entry = input.entries[at]
-    rows.push([
-      indented(entry.name, place.level),
-      entry.weight.decimal(),
-      entry.forecast.decimal(),
-      shown_fractional(outcomes[at]).decimal(),
-      outcomes[at].whole.decimal(),
-    ])
+  places = outline_of(input.tree)
+  for at, place in places {
+    invariant rows.size == at + 1
+      and rows[0] == ["name", "weight", "original", "fractional", "final"]
+    invariant every i in 0..at {
+      is_row_of(
+        rows[i + 1],
+        input.entries[places[i].entry],
+        outcomes[places[i].entry],
+        places[i].level,
+      )
+    }
+
+    rows.push(row_of(input.entries[place.entry], outcomes[place.entry], place.level))
   }
 
-  unicode.format_table(rows, [:left, :right, :right, :right, :right])
+  rows
+}
+
+// Each entry is followed by its children, indented and in the file's order.
+pub fn table_of(input: Hierarchy, outcomes: [Outcome]) -> Text {
+  // Figures that break a rule, or that are another hierarchy's, can't be printed.
+  proved require is_reconciled(input, outcomes)
+  claim any unicode.format_table(rows, _) returned text {
+    result == text and is_table_of(rows, input, outcomes, outline_of(input.tree))
+  }
+
+  unicode.format_table(rows_of(input, outcomes), [:left, :right, :right, :right, :right])
 }
