@@ -11,8 +11,51 @@ pub data Entry { line: Size, name: Text, parent: Text?, forecast: Number, weight
 
 const columns: List<Text> = ["name", "parent", "forecast", "weight"]
 
+// The claims describe a row by its cells' bytes, as `csv.table_of` does.
+spec fn bytes_of(row: [Text]) -> [List<u8>] { row.map(text => text.bytes) }
+
+spec fn is_filled(row: [List<u8>]) -> Bool {
+  opaque
+  not every text in row {
+    every char in utf8_chars(text) { is_blank_char(char) }
+  }
+}
+
+spec fn filled_rows(text: [u8]) -> [List<List<u8>>] {
+  csv.table_of(text, ',').filter(row => is_filled(row))
+}
+
+spec fn trimmed(text: [u8]) -> [u8] {
+  if is_utf8(text) and text.size <= Size.max_items() { unicode.trim(text) } else { text }
+}
+
+spec fn names_in(header: [List<u8>]) -> [List<u8>] {
+  header.map(name => trimmed(name).lower_ascii())
+}
+
+spec fn cell_in(names: [List<u8>], row: [List<u8>], column: [u8]) -> [u8] {
+  trimmed(row.get(names.find(column) else -1) else [])
+}
+
+spec fn is_entry_of(entry: Entry, names: [List<u8>], row: [List<u8>]) -> Bool {
+  row.size == names.size
+    and entry.name == cell_in(names, row, "name")
+    and (entry.parent else "") == cell_in(names, row, "parent")
+    and entry.parent != ""
+    and entry.forecast.is_written_as(cell_in(names, row, "forecast"))
+    and entry.weight.is_written_as(cell_in(names, row, "weight"))
+}
+
+// The first row is the header, and there's an entry for each of the others.
+spec fn are_entries_of(entries: [Entry], rows: [List<List<u8>>]) -> Bool {
+  rows.size == entries.size + 1
+    and every at, entry in entries { is_entry_of(entry, names_in(rows[0]), rows[at + 1]) }
+}
+
 // `header` has the columns' names, in lower case and without the spaces around them.
 fn cell(header: [Text], row: [Text], column: Str) -> Str {
+  claim result == cell_in(bytes_of(header), bytes_of(row), column)
+
   unicode.trim(row[header.find(column) else panic("the header was checked")])
 }
 
@@ -22,6 +65,9 @@ fn number_in(header: [Text], row: [Text], column: Str) -> Number {
 }
 
 fn read_entry(header: [Text], row: [Text], line: Size) -> Entry {
+  proved require row.size == header.size
+  claim if succeeds { is_entry_of(result, bytes_of(header), bytes_of(row)) }
+
   name = cell(header, row, "name")
   if name.is_empty() { fail Mistake.no_name }
 
@@ -32,17 +78,47 @@ fn read_entry(header: [Text], row: [Text], line: Size) -> Entry {
   Entry { line, name, parent: if parent.is_empty() { none } else { parent }, forecast, weight }
 }
 
+fn has_text(row: [Text]) -> Bool {
+  claim result == is_filled(bytes_of(row))
+
+  not row.all(text => text.is_blank())
+}
+
+// The reader splits at commas and skips empty lines, as `filled_rows` does.
+spec fn is_plain(reader: csv.Reader) -> Bool {
+  reader.separator_byte() == ',' and not reader.is_exact()
+}
+
 // Moves to the next row that isn't blank, and returns false if there's none. A blank row may have
 // any number of cells: a spreadsheet saves one as ",,,", and a person may leave a few spaces.
 fn next_filled_row(edit reader: csv.Reader) -> Bool {
+  proved require is_plain(reader)
+  claim is_plain(reader)
+  claim if succeeds {
+    filled_rows((old reader).remaining())
+      == if result { [bytes_of(reader.row)] + filled_rows(reader.remaining()) } else { [] }
+  }
+
   while reader.next() {
-    if not reader.row.all(text => text.is_blank()) { return true }
+    invariant is_plain(reader)
+    invariant filled_rows(reader.remaining()) == filled_rows((old reader).remaining())
+
+    if has_text(reader.row) { return true }
   }
 
   false
 }
 
 fn read_header(edit reader: csv.Reader) -> List<Text> {
+  proved require is_plain(reader)
+  claim is_plain(reader)
+  claim if succeeds and result.size > 0 {
+    rows = filled_rows((old reader).remaining())
+    rows.size > 0
+      and bytes_of(result) == names_in(rows[0])
+      and filled_rows(reader.remaining()) == rows[1..]
+  }
+
   var header = List<Text>()
   if next_filled_row(edit reader) {
     header = reader.row.map(name => unicode.trim(name).lower_ascii())
@@ -55,10 +131,24 @@ fn read_header(edit reader: csv.Reader) -> List<Text> {
   header
 }
 
+fn without_spaces_around_quotes(text: Str) -> Text {
+  csv.repair(text, ',', csv.Leniency { trim_around_quotes: true })
+}
+
 // Returns the entries in the file's order, or fails with a mistake for each row that has any.
 pub fn read_entries(bytes: [u8]) -> List<Entry> {
+  // No row is skipped, unless it's blank, and the reading doesn't stop early.
+  claim if succeeds {
+    bytes.utf8() is some(text)
+      and are_entries_of(
+        result,
+        filled_rows(csv.without_bom(without_spaces_around_quotes(text), true)),
+      )
+  }
+
   text = bytes.utf8() else fail Malformed { mistakes: [(first_invalid_line(bytes), :not_utf8)] }
-  strict = csv.repair(text, ',', csv.Leniency { trim_around_quotes: true })
+  strict = without_spaces_around_quotes(text)
+  spec rows = filled_rows(csv.without_bom(strict, true))
 
   // `csv.named_reader` would take a blank row for the header, or refuse it for its length.
   var reader = csv.reader(strict, ',')
@@ -71,6 +161,15 @@ pub fn read_entries(bytes: [u8]) -> List<Entry> {
 
     has_columns = found.is_empty()
     while has_columns and next_filled_row(edit reader) {
+      invariant is_plain(reader)
+      invariant if found.is_empty() {
+        entries.size < rows.size
+          and filled_rows(reader.remaining()) == rows[entries.size + 1..]
+          and every at, entry in entries { is_entry_of(entry, bytes_of(header), rows[at + 1]) }
+      }
+
+      invariant has_columns or not found.is_empty()
+
       if reader.row.size != header.size {
         fail csv.ParseError { line: reader.line, kind: :wrong_cell_count }
       }
