@@ -27,11 +27,14 @@ fn report_error(exit_code: u8, message: Str) -> u8 {
   io.report(exit_code, "reconcile: {system.unquoted_line(message)}")
 }
 
-fn main() -> u8 {
-  options = cli.read<Options>("reconcile") catch e { return cli.report(e) }
-  bytes = io.reader_or_stdin(options.file.path()).read_all() catch e {
-    return report_error(2, "{e}")
+// Prints the table, or else the file's mistakes, and returns the exit code.
+fn print_reconciled(bytes: [u8]) -> u8 {
+  claim if reconciled_table(bytes) returns output {
+    result == 3 or result == 0 and io.printed() == output
   }
+
+  // A malformed file gets no figures at all.
+  claim if not reconciled_table(bytes) returns _ { result == 1 and io.printed() == "" }
 
   output = reconciled_table(bytes) catch malformed {
     for (line, mistake) in malformed.mistakes {
@@ -46,4 +49,13 @@ fn main() -> u8 {
   }
 
   0
+}
+
+fn main() -> u8 {
+  options = cli.read<Options>("reconcile") catch e { return cli.report(e) }
+  bytes = io.reader_or_stdin(options.file.path()).read_all() catch e {
+    return report_error(2, "{e}")
+  }
+
+  print_reconciled(bytes)
 }

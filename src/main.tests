@@ -2,7 +2,7 @@
 import big { Integer }
 import random
 import tasks
-import server/scenarios { CommandResult, run_command, start_command }
+import server/scenarios { CommandResult, run_command, start_command, write_file }
 import ./model
 
 const header = "name,parent,forecast,weight\n"
@@ -54,6 +54,18 @@ test "a malformed file gets its reasons and no figures" with scenarios {
   stderr = messages.lines().map(message => "reconcile: {message}\n").join("")
   with_tool(() => {
     expect run_command("-", input: header + rows) == CommandResult { exit_code: 1, stderr }
+  })
+}
+
+test "a file with a wrong header or encoding gets its reason too" with scenarios {
+  (contents, message) = each(
+    (concat([" \nname,parent,forecast\na,,1\n"]), "line 2: the header has no column \"weight\""),
+    (concat(["name,parent,forecast,weight,Name\n"]), "line 1: two columns have the same name"),
+    (concat([header, "Z", [0xfc], "rich,,1,1\n"]), "line 2: the text isn't UTF-8"),
+  )
+  with_tool(() => {
+    write_file("in", contents)
+    expect run_command("in") == CommandResult { exit_code: 1, stderr: "reconcile: {message}\n" }
   })
 }
 

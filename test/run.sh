@@ -30,6 +30,12 @@ diff expected out
 expect_exit 0 "$PROGRAM" - < in
 diff expected out
 
+# Where there's a device that's always full, the table can't be written to it.
+if [ -c /dev/full ]; then
+  expect_exit 3 sh -c '"$PROGRAM" in > /dev/full'
+  expect_text err 'the output is incomplete'
+fi
+
 echo 'c,Nowhere,1,1' >> in
 expect_exit 1 "$PROGRAM" in
 expect_text err 'line 5: the parent "Nowhere" has no row of its own'
