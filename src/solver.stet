@@ -80,6 +80,9 @@ fn Solver.children_responses(self) -> List<Response> {
 // at 0.
 fn Solver.store_figures(self) -> List<Integer> {
   claim result.size == @problem.tree.size()
+  claim every entry, figure in result {
+    figure.sign() == 0 or @problem.tree.is_store(entry) and not @is_held[entry]
+  }
 
   shape = @problem.tree
   sums = @children_responses()
@@ -104,12 +107,30 @@ fn Solver.store_figures(self) -> List<Integer> {
 pub fn best_fit(problem: Problem) -> List<Integer> {
   claim is_allowed(problem.tree, values(result))
   claim problem.is_best_fit(values(result))
+  claim terminates
 
   var solver = Solver.new(problem), figures = solver.store_figures()
   while figures.any(figure => figure.sign() < 0) {
+    invariant solver.is_held.size == figures.size == problem.tree.size()
+      and solver.problem == problem
+    invariant every entry, figure in figures {
+      figure.sign() == 0 or problem.tree.is_store(entry) and not solver.is_held[entry]
+    }
+
+    // Each round holds at least one more store.
+    decreases solver.is_held.count(is_held => not is_held)
+
+    spec free = solver.is_held.count(is_held => not is_held)
+    spec was_held = solver.is_held
+
     // A store that's at zero is held too. Far down a deep tree, a negative figure can be smaller
     // than a tick, and finding those stores a few at a time would take a round for each few.
     for entry, figure in figures {
+      invariant solver.is_held.size == figures.size
+      invariant every later in entry..figures.size { solver.is_held[later] == was_held[later] }
+      invariant solver.is_held.count(is_held => not is_held)
+        <= free - Int(any done in 0..entry { figures[done].sign() < 0 })
+
       if problem.tree.is_store(entry) and figure.sign() <= 0 { solver.is_held[entry] = true }
     }
 
