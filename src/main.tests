@@ -50,6 +50,9 @@ test "a malformed file gets its reasons and no figures" with scenarios {
       "a,x,1,1\nb,y,1,1",
       "line 2: the parent \"x\" has no row of its own\nline 3: the parent \"y\" has no row of its own",
     ),
+    // Only a row's first mistake is reported, and only the first stage that finds any.
+    (",,x,0\na,x,1,1\nb,b,1,1", "line 2: the name is empty"),
+    ("a,x,1,1\nb,b,1,1", "line 2: the parent \"x\" has no row of its own"),
   )
   stderr = messages.lines().map(message => "reconcile: {message}\n").join("")
   with_tool(() => {

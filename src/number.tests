@@ -23,6 +23,11 @@ test "the largest exponents are read" {
   expect parse("1e-999") == Number { digits: Integer.from_int(1), places: 999 }
 }
 
+test "a number may have any number of digits" {
+  text = "7".repeat(6000) + "." + "3".repeat(6000)
+  expect parse(text)?.decimal() == text
+}
+
 test "what's written reads back the same" (digits: Int, places: u8) {
   written = Number { digits: Integer.from_int(digits), places }
   expect parse(written.decimal()) == written

@@ -1,8 +1,11 @@
 import ./sheet
 
+fn linked(rows: Str) -> Hierarchy {
+  hierarchy.link(sheet.read_entries("name,parent,forecast,weight\n{rows}"))
+}
+
 fn final_figures(rows: Str) -> Text {
-  input = hierarchy.link(sheet.read_entries("name,parent,forecast,weight\n{rows}"))
-  reconcile(input).map(outcome => outcome.whole.decimal()).join(" ")
+  reconcile(linked(rows)).map(outcome => outcome.whole.decimal()).join(" ")
 }
 
 test "only the ratios of the weights matter" {
@@ -23,4 +26,30 @@ test "an exact tie goes to the first in the file, though the weights differ" {
   // The fit is 33 = 10.5 + 22.5, and a third has no exact number of ticks.
   expect final_figures("All,,34.5,1\na,All,10,3\nb,All,21,1") == "33 11 22"
   expect final_figures("All,,34.5,1\nb,All,21,1\na,All,10,3") == "33 23 10"
+}
+
+data Branch { parent: u8, sales: u16, weight: u8, weight_exponent: i8 }
+
+// The claims leave room for this to go wrong: a fit that's a tick below 7 may be rounded to 6.
+test "whole forecasts that already add up aren't changed, in any tree" (branches: List<Branch>) {
+  parents = List.filled_by(branches.size, at => Int(branches[at].parent) % (at + 1))
+  var forecasts = List.filled(branches.size + 1, 0), rows = ""
+  for at, branch in reverse branches {
+    if not parents.has(at + 1) { forecasts[at + 1] = branch.sales }
+    forecasts[parents[at]] += forecasts[at + 1]
+    weight = "{Int(branch.weight) + 1}e{branch.weight_exponent}"
+    rows += "n{at + 1},n{parents[at]},{forecasts[at + 1]},{weight}\n"
+  }
+
+  input = linked("{rows}n0,,{forecasts[0]},1")
+  expect reconcile(input).map(outcome => outcome.whole)
+    == input.entries.map(entry => entry.forecast.digits)
+}
+
+test "a fit that's whole is kept, though the solver's divisions aren't exact" {
+  weight = each(3, 7, 9, 11, 997)
+
+  // The company is pulled down by 1, and each store is pushed up by 1.
+  rows = "All,,34,{weight}\na,All,0,{weight}\nb,All,10,{weight}\nc,All,20,{weight}"
+  expect final_figures(rows) == "33 1 11 21"
 }

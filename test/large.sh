@@ -3,17 +3,25 @@
 # file. It runs in an empty folder.
 set -eu
 
-# Checks that every entry is printed, that the final figures add up, and that each is at least 0 and
-# its fractional figure rounded. A second run has to print the same.
+# Checks that every entry is printed once with its own forecast and weight, that the final figures
+# add up, and that each is at least 0 and its fractional figure rounded. A second run has to print
+# the same.
 check() {
   "$PROGRAM" "$1" > out
   "$PROGRAM" "$1" | cmp - out
   awk -v file="$1" '
     function wrong(what) { print file ": " what; failed = 1; exit 1 }
     FNR == 1 { next }
-    FNR == NR { split($0, cells, ","); parent[cells[1]] = cells[2]; next }
+    FNR == NR {
+      split($0, cells, ","); name = cells[1]
+      parent[name] = cells[2]; forecast[name] = cells[3]; weight[name] = cells[4]
+      next
+    }
     {
-      name = $(NF - 4); fractional = $(NF - 1); final[name] = $NF
+      name = $(NF - 4); fractional = $(NF - 1)
+      if (name in final) wrong(name " is repeated")
+      final[name] = $NF
+      if ($(NF - 3) != weight[name] || $(NF - 2) != forecast[name]) wrong(name " has other numbers")
       if (fractional < 0 || $NF < 0) wrong(name " is negative")
       if ($NF - fractional >= 1 || fractional - $NF >= 1) wrong(name " is not rounded up or down")
       if (parent[name] != "") children[parent[name]] += $NF
@@ -36,6 +44,11 @@ awk 'BEGIN {
 }' > wide.csv
 check wide.csv
 grep -q ' 0\.0000  *0$' out
+
+# The same, with every entry listed before its parent.
+awk 'NR == 1 { print } { rows[NR] = $0 } END { for (i = NR; i > 1; i--) print rows[i] }' wide.csv \
+  > reversed.csv
+check reversed.csv
 
 # 50,000 levels, with a store at each.
 awk 'BEGIN {
