@@ -45,19 +45,40 @@ code is 1. The code is 2 for a wrong command line or a file that can't be read, 
 can't be written.
 
 ## What's proved, and what isn't
-These are **proved** of the figures that are worked out, for any tree, forecasts and weights
-(`solve` in src/reconcile.stet):
-- Every parent is exactly the sum of its children, before and after rounding.
-- No store is below zero, before or after rounding.
-- Each final figure is its fractional figure rounded up or down.
+These are **proved**, for any file, of a run that doesn't stop with a panic (code 101):
+- **Reading** (`read_entries`). Unless the file is refused, each row below the header that isn't
+  blank becomes an entry, with that row's name and parent and exactly its forecast and weight. This
+  starts from the text after the csv library has dropped the spaces around quoted cells.
+- **Linking** (`link` and `Hierarchy`). The tree has just those entries, each once. An entry's
+  children are the entries that name it, in the file's order. The entries are refused if, and only
+  if, there are none, or they have a repeated name, an unknown parent, a second company or a cycle.
+- **The figures** (`reconcile`). Every parent is exactly the sum of the entries that name it, and no
+  figure is below zero, before or after rounding. Each final figure is its fractional figure rounded
+  up or down. The solver's search ends (`best_fit`).
+- **The table's cells** (`table_of`). Each entry has one row, indented under its parent, with its own
+  name, weight, forecast and final figure. Its fractional figure is shown in full, or rounded up or
+  down to at least four places.
+- **Printing** (`print_reconciled`). A file that's refused gets exit code 1 and nothing on standard
+  output. Any other gets the whole table, or else exit code 3.
 
 The best fit is **checked on every run**, and the program stops with code 101 and no figures if the
-check fails. It's proved that fractional figures which pass the check are each within 10^-18 of a
-unit of the exact best fit. That the solver always finishes and passes it is only tested.
+check fails. It's proved that the problem which is checked has the entries' own tree and forecasts,
+and weights in exactly their ratios, and that fractional figures which pass are each within 10^-18
+of a unit of its exact best fit.
 
 The compiler ensures that the table depends only on the file's contents, so the same file always
 gives the same result.
 
-The rest is **only tested**: turning the file into the tree, forecasts and weights, refusing
-malformed files, which siblings get the spare units, and printing the table. The tests compare the
-printed figures with a slow model in exact fractions.
+The rest is **only tested**:
+- that the solver's answer passes the check, and that nothing else panics
+- that a well-formed file's rows and numbers are accepted, that spaces around quoted cells are
+  dropped, and that invalid CSV, a repeated column and a misspelled number are refused
+- the mistakes' messages and lines
+- which way each figure is rounded, including that a best fit which is exactly whole stays as it is
+- the order in which siblings are printed, and lining the cells up, which replaces any control
+  characters in a name
+- reading the file's bytes, and the two lines of `reconciled_table` that chain the proved steps
+
+The tests compare the printed table with a slow model in exact fractions, on untidy files of up to
+eight entries in any order, with numbers from 10^-20 to 10^26. test/large.sh checks the printed
+rows, sums and rounding for files of 100,000 entries or so.
