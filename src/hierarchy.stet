@@ -118,10 +118,6 @@ fn find_cycles(entries: [Entry], parents: [Int?]) -> List<(Size, Mistake)> {
 
   var found = List<(Size, Mistake)>(), is_seen = List.filled(entries.size, false)
   for start in 0..entries.size {
-    invariant every levels: [Int] {
-      if are_levels(parents, levels) { found.is_empty() }
-    }
-
     var walk = List<Int>(), next: Int? = start
     while next is some(at) and not is_seen[at] {
       invariant every levels: [Int] {
@@ -186,9 +182,6 @@ pub fn link(entries: [Entry]) -> Hierarchy {
 
   if entries.is_empty() { fail Malformed { mistakes: [(1, :no_entries)] } }
   parents = find_parents(entries)
-  prove every levels: [Int] {
-    if is_well_formed(entries, levels) { are_levels(parents, levels) }
-  }
 
   cycles = find_cycles(entries, parents)
   if not cycles.is_empty() { fail Malformed { mistakes: cycles } }

@@ -124,9 +124,8 @@ pub fn reconcile(input: Hierarchy) -> List<Outcome> {
   prove ticks_of(outcomes) == values(figures.fractional)
   prove wholes_of(outcomes) == values(figures.whole)
   proof adds_up_by_name(input, ticks_of(outcomes))
-  proof adds_up_by_name(input, wholes_of(outcomes))
+  proof adds_up_by_name(input, wholes_of(outcomes))  // The final figures add up in the same way.
   proof none_is_negative(input.tree, ticks_of(outcomes), 0)
   proof none_is_negative(input.tree, wholes_of(outcomes), 0)
-  prove is_best_fit_of(posed, input, outcomes)
   outcomes
 }

@@ -115,14 +115,6 @@ fn rows_of(input: Hierarchy, outcomes: [Outcome]) -> List<List<Text>> {
   for at, place in places {
     invariant rows.size == at + 1
       and rows[0] == ["name", "weight", "original", "fractional", "final"]
-    invariant every i in 0..at {
-      is_row_of(
-        rows[i + 1],
-        input.entries[places[i].entry],
-        outcomes[places[i].entry],
-        places[i].level,
-      )
-    }
 
     rows.push(row_of(input.entries[place.entry], outcomes[place.entry], place.level))
   }

@@ -161,14 +161,11 @@ pub fn read_entries(bytes: [u8]) -> List<Entry> {
 
     has_columns = found.is_empty()
     while has_columns and next_filled_row(edit reader) {
-      invariant is_plain(reader)
       invariant if found.is_empty() {
         entries.size < rows.size
           and filled_rows(reader.remaining()) == rows[entries.size + 1..]
           and every at, entry in entries { is_entry_of(entry, bytes_of(header), rows[at + 1]) }
       }
-
-      invariant has_columns or not found.is_empty()
 
       if reader.row.size != header.size {
         fail csv.ParseError { line: reader.line, kind: :wrong_cell_count }

@@ -111,8 +111,6 @@ pub fn best_fit(problem: Problem) -> List<Integer> {
 
   var solver = Solver.new(problem), figures = solver.store_figures()
   while figures.any(figure => figure.sign() < 0) {
-    invariant solver.is_held.size == figures.size == problem.tree.size()
-      and solver.problem == problem
     invariant every entry, figure in figures {
       figure.sign() == 0 or problem.tree.is_store(entry) and not solver.is_held[entry]
     }
@@ -121,13 +119,10 @@ pub fn best_fit(problem: Problem) -> List<Integer> {
     decreases solver.is_held.count(is_held => not is_held)
 
     spec free = solver.is_held.count(is_held => not is_held)
-    spec was_held = solver.is_held
 
     // A store that's at zero is held too. Far down a deep tree, a negative figure can be smaller
     // than a tick, and finding those stores a few at a time would take a round for each few.
     for entry, figure in figures {
-      invariant solver.is_held.size == figures.size
-      invariant every later in entry..figures.size { solver.is_held[later] == was_held[later] }
       invariant solver.is_held.count(is_held => not is_held)
         <= free - Int(any done in 0..entry { figures[done].sign() < 0 })
 

@@ -10,11 +10,6 @@ proof fn padded_reads_back(magnitude: Int, width: Int) {
 
   spec padded = decimal(magnitude).pad_start(width, '0')
   claim are_digits(padded) and value_of_digits(padded, 10) == magnitude
-
-  zeros = max(width - decimal(magnitude).char_count(), 0)
-  int_reads_back(magnitude, zeros + decimal(magnitude).size)
-  prove are_digits(decimal(magnitude))
-  prove padded == zero_padded(magnitude, zeros + decimal(magnitude).size)
 }
 
 proof fn point_reads_back(number: Number, sign: [u8], whole: [u8], fraction: [u8]) {

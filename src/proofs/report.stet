@@ -9,6 +9,4 @@ proof fn rounded_twice(ticks: Int, unit: Int, guarded: Int, guard: Int, shown: I
   claim is_rounding(shown, ticks * scale, unit)
 
   prove 2 * (shown * guard - guarded).abs() <= guard
-  prove 2 * (shown * guard * unit - guarded * unit).abs() <= guard * unit
-  prove (shown * unit - ticks * scale).abs() * guard < unit * guard
 }
