@@ -15,7 +15,13 @@ fn is_layout(starts: [Size]) -> Bool {
 pub fn Tree.size(self) -> Size { @starts.size - 1 }
 pub fn Tree.first_child(self, entry: Int) -> Size { @starts[entry] }
 pub fn Tree.children_end(self, entry: Int) -> Size { @starts[entry + 1] }
-pub fn Tree.is_store(self, entry: Int) -> Bool { @first_child(entry) == @children_end(entry) }
+
+pub fn Tree.is_store(self, entry: Int) -> Bool {
+  // The solver and the definition of the best fit both use this, so they'd share a slip in it.
+  claim result == not any child in 0..@size() { @is_child(child, entry) }
+
+  @first_child(entry) == @children_end(entry)
+}
 
 pub spec fn Tree.is_child(self, child: Int, parent: Int) -> Bool {
   0 <= parent < @size() and @first_child(parent) <= child < @children_end(parent)
