@@ -1,6 +1,8 @@
 // The shape of a hierarchy, and what it means for figures to add up in it.
 import big { Integer }
 
+part proofs/tree
+
 // The entries are numbered level by level from 0, the company. So a parent comes before its
 // children, and siblings are next to each other. A list of figures is in the same order.
 //
@@ -68,6 +70,12 @@ pub fn Tree.add_up(self, edit figures: [Integer]) {
     invariant every done in entry..@size() { @adds_up_at(values(figures), done) }
 
     if @is_store(entry) { continue }
-    figures[entry] = total(figures[@first_child(entry)..@children_end(entry)])
+    sum = total(figures[@first_child(entry)..@children_end(entry)])
+
+    // Without these steps, only the prover's longer search finds the proof.
+    proof adds_up_after_set(self, values(figures), entry, sum.value())
+    prove values(figures.with_item_at(entry, sum))
+      == values(figures).with_item_at(entry, sum.value())
+    figures[entry] = sum
   }
 }
