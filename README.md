@@ -55,9 +55,9 @@ These are **proved**, for any file, of a run that doesn't stop with a panic (cod
 - **The figures** (`reconcile`). Every parent is exactly the sum of the entries that name it, and no
   figure is below zero, before or after rounding. Each final figure is its fractional figure rounded
   up or down. The solver's search ends (`best_fit`).
-- **The table's cells** (`table_of`). Each entry has one row, indented under its parent, with its own
-  name, weight, forecast and final figure. Its fractional figure is shown in full, or rounded up or
-  down to at least four places.
+- **The table's cells** (`table_of`). Each entry has one row, indented under its parent, with its
+  own name, weight, forecast and final figure. Its fractional figure is shown in full, or rounded up
+  or down to at least four places.
 - **Printing** (`print_reconciled`). A file that's refused gets exit code 1 and nothing on standard
   output. Any other gets the whole table, or else exit code 3.
 

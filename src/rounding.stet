@@ -98,6 +98,7 @@ pub fn round_to_units(tree: Tree, fractional: [Integer], unit: Integer) -> List<
 
   var wholes: List<Integer> = [round_nearest(fractional[0], unit)]
   for entry in 0..tree.size() {
+    // So this entry's children are the next to be appended.
     invariant wholes.size == tree.starts[entry]
     invariant every done in 0..entry {
       tree.children_end(done) <= wholes.size and tree.adds_up_at(values(wholes), done)
@@ -111,7 +112,6 @@ pub fn round_to_units(tree: Tree, fractional: [Integer], unit: Integer) -> List<
     children = fractional[tree.first_child(entry)..tree.children_end(entry)]
     shares = share_out(wholes[entry], children, unit)
     proof adds_up_after_append(tree, values(wholes), values(shares), entry)
-    prove values(wholes + shares) == values(wholes) + values(shares)
     wholes.append(shares)
   }
 
