@@ -53,3 +53,28 @@ test "a fit that's whole is kept, though the solver's divisions aren't exact" {
   rows = "All,,34,{weight}\na,All,0,{weight}\nb,All,10,{weight}\nc,All,20,{weight}"
   expect final_figures(rows) == "33 1 11 21"
 }
+
+test "a fit that's whole is kept, though a spare or a missing unit comes all the way down to it" {
+  // North's stores end in thirds, so the solver puts it a tick above 32, or a tick below 31.
+  (sign, forecast, fit) = each((1, 34, 32), (-1, 32, 31))
+  var rows: List<Text> = ["North,r13,{forecast},1", "a,North,10,3", "b,North,10,3", "c,North,10,3"]
+
+  // The rest already adds up. The company is 0.6 from a whole number, and at each level that's
+  // split among a region and nine stores.
+  for level in reverse 0..=13 {
+    rest = sign * 6 * 10.pow(13 - level)
+    store = "{10.pow(14) + rest}e-14"
+    parent = if level == 0 { "" } else { "r{level - 1}" }
+    if level == 13 { rows.push("last,r13,{store},1") }
+    rows.push("r{level},{parent},{(fit + 1 + 9 * (13 - level)) * 10.pow(14) + rest}e-14,1")
+    if level > 0 {
+      rows.append(List.filled_by(9, at => "s{level}.{at},{parent},{store},1"))
+    }
+  }
+
+  // Ties give a spare unit to the first in the file, and keep one from the last.
+  if sign < 0 { rows.reverse() }
+  input = linked(rows.join("\n"))
+  north = input.entries.find_where(entry => entry.name == "North") else panic("it has a row")
+  expect reconcile(input)[north].whole.to_int() == fit
+}
