@@ -37,11 +37,25 @@ spec fn adds_up(entries: [Entry], figures: [Int]) -> Bool {
   }
 }
 
-// The fractional figures are the best fit of `posed`, which is the hierarchy's own problem.
+// The final figures are the exact best fit's, rounded up or down. It's one of the rivals.
+spec fn rounds_best_fit(posed: Problem, fractional: [Int], whole: [Int]) -> Bool {
+  every rival: [Int] {
+    every parts: Int {
+      if posed.is_as_good(rival, parts, fractional) {
+        whole.size == rival.size and every entry in 0..rival.size {
+          is_rounding(whole[entry], rival[entry], parts * posed.unit.value())
+        }
+      }
+    }
+  }
+}
+
+// The figures are the best fit of `posed`, which is the hierarchy's own problem.
 spec fn is_best_fit_of(posed: Problem, input: Hierarchy, outcomes: [Outcome]) -> Bool {
   (any weight_places: Size { stands_for(posed, input, weight_places) })
     and outcomes.all(outcome => ten_to(outcome.fractional.places) == posed.unit.value())
     and posed.is_best_fit(ticks_of(outcomes))
+    and rounds_best_fit(posed, ticks_of(outcomes), wholes_of(outcomes))
 }
 
 // Rules 1 to 4 of NOTES.md, in terms of the entries' own names and numbers.
@@ -68,6 +82,7 @@ fn solve(posed: Problem) -> Figures {
   }
 
   claim posed.is_best_fit(values(result.fractional))
+  claim rounds_best_fit(posed, values(result.fractional), values(result.whole))
   claim every entry in 0..posed.tree.size() {
     is_rounding(result.whole[entry].value(), result.fractional[entry].value(), posed.unit.value())
   }
