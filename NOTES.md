@@ -15,7 +15,7 @@
 2. No store is below zero, before or after rounding.
 3. The fractional figures are the best fit: of all figures that add up and have no store below
    zero, they have the least sum of weight times squared change.
-4. Each final figure is its fractional figure rounded up or down.
+4. Each final figure is its fractional figure rounded up or down, and the exact best fit's too.
 5. The same file always gives the same result.
 6. A malformed file is refused with the reason. I never get figures for just a part of it.
 
@@ -23,6 +23,8 @@
 - Fractional figures are shown to four places, with a half going up, so as shown they may not add up
   in the last place. One that would look a whole unit from its final figure gets more places.
 - Remainders are rounded to 12 places before they're compared with each other or with a half.
+- A fractional figure within 10^-18 of a whole number goes to that number, whoever is next in line
+  for a spare unit. So does a parent whose children all do.
 - A region with no stores listed counts as a store, and so does a company on its own.
 - Columns may be in any order and any case, and other columns are ignored, even if they share a
   name. Names of entries have to match exactly, including their case.

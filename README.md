@@ -64,7 +64,8 @@ These are **proved**, for any file, of a run that doesn't stop with a panic (cod
 The best fit is **checked on every run**, and the program stops with code 101 and no figures if the
 check fails. It's proved that the problem which is checked has the entries' own tree and forecasts,
 and weights in exactly their ratios, and that fractional figures which pass are each within 10^-18
-of a unit of its exact best fit.
+of a unit of its exact best fit. Each final figure is then the exact best fit rounded up or down, so
+one that's exactly whole stays as it is.
 
 The compiler ensures that the table depends only on the file's contents, so the same file always
 gives the same result.
@@ -74,7 +75,7 @@ The rest is **only tested**:
 - that a well-formed file's rows and numbers are accepted, that spaces around quoted cells are
   dropped, and that invalid CSV, a repeated column and a misspelled number are refused
 - the mistakes' messages and lines
-- which way each figure is rounded, including that a best fit which is exactly whole stays as it is
+- which way each figure is rounded
 - the order in which siblings are printed, and lining the cells up, which replaces any control
   characters in a name
 - reading the file's bytes, and the two lines of `reconciled_table` that chain the proved steps

@@ -3,7 +3,7 @@ import big { Integer }
 import ./hierarchy { Hierarchy }
 import ./number { Number, ten_to }
 import ./problem { Problem }
-import ./rounding { is_rounding, round_to_units }
+import ./rounding { is_rounding, is_safe_rounding, round_to_units }
 import ./sheet { Entry }
 import ./solver
 import ./tree { Tree, values }
@@ -89,6 +89,7 @@ fn solve(posed: Problem) -> Figures {
 
   fractional = solver.best_fit(posed)
   whole = round_to_units(posed.tree, fractional, posed.unit)
+  proof safe_for_best_fit(posed, values(fractional), values(whole))
   Figures { fractional, whole }
 }
 

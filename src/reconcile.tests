@@ -30,7 +30,6 @@ test "an exact tie goes to the first in the file, though the weights differ" {
 
 data Branch { parent: u8, sales: u16, weight: u8, weight_exponent: i8 }
 
-// The claims leave room for this to go wrong: a fit that's a tick below 7 may be rounded to 6.
 test "whole forecasts that already add up aren't changed, in any tree" (branches: List<Branch>) {
   parents = List.filled_by(branches.size, at => Int(branches[at].parent) % (at + 1))
   var forecasts = List.filled(branches.size + 1, 0), rows = ""

@@ -33,3 +33,14 @@ test "a difference past the twelfth place doesn't break a tie" {
   fractional = integers([unit, unit / 2 - 1, unit / 2 + 1])
   expect round_to_units(tree_of([2]), fractional, Integer.from_int(unit)) == integers([1, 1, 0])
 }
+
+test "a region can't take a unit that none of its stores may take" {
+  // The company is at a half. Each store of the first region is within 10^-18 of zero, though the
+  // region itself isn't, so it has only one choice. The second region has two.
+  shape = tree_of([2, 3, 1])
+  unit = Integer.from_int(10).pow(20)
+  var fractional = integers([0, 0, 0, 90, 90, 90]) + [Integer.from_int(10).pow(19).mul_int(5)]
+  shape.add_up(edit fractional)
+  expect choices(shape, fractional, unit)
+    == (integers([0, 0, 0, 0, 0, 0, 0]), integers([1, 0, 1, 0, 0, 0, 1]))
+}
