@@ -28,6 +28,19 @@ test "an exact tie goes to the first in the file, though the weights differ" {
   expect final_figures("All,,34.5,1\nb,All,21,1\na,All,10,3") == "33 23 10"
 }
 
+test "an exact tie goes to the first in the file, though it ends in a half at the 13th place" {
+  // North and Web are both 31.3333333333335, and the solver puts North a tick lower.
+  rows = """
+    All,,63.666666666667,1
+    North,All,31.3333333333335,1
+    Web,All,30.3333333333335,1
+    a,North,10.3333333333335,3
+    b,North,10,3
+    c,North,10,3
+    """
+  expect final_figures(rows) == "63 32 31 11 11 10"
+}
+
 data Branch { parent: u8, sales: u16, weight: u8, weight_exponent: i8 }
 
 test "whole forecasts that already add up aren't changed, in any tree" (branches: List<Branch>) {
