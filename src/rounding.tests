@@ -1,3 +1,4 @@
+import random
 import ./helpers { ChildCount, integers, tree_of }
 
 // Rounds figures that are given in tenths. The parents' are worked out from the stores'.
@@ -43,4 +44,28 @@ test "a region can't take a unit that none of its stores may take" {
   shape.add_up(edit fractional)
   expect choices(shape, fractional, unit)
     == (integers([0, 0, 0, 0, 0, 0, 0]), integers([1, 0, 1, 0, 0, 0, 1]))
+}
+
+// Each sibling's exact remainder is one of two, which are 10^-11 apart. They end in a half, where
+// rounding is most easily tipped, and the solver's figures are up to 10^-18 off.
+test "spare units go by the exact remainders and then by order, whatever the solver's error" (
+  seed: u64,
+) {
+  var rng = random.new(seed)
+  for places in 0..18 {
+    step = 10.pow(18 - places)
+    smaller = rng.below(10.pow(places)) * step + step / 2
+    exact =
+      List.filled_by(2 + rng.below(20), _ => (smaller + rng.below(2) * 10.pow(7)) % 10.pow(18))
+    fractional = exact.map(rest => {
+      Integer.from_int(10.pow(18) + rest).mul_int(100).add_int(rng.below(201) - 100)
+    })
+
+    shape = Tree { starts: [1] + List.filled(exact.size + 1, exact.size + 1) }
+    wholes = round_to_units(shape, [total(fractional)] + fractional, Integer.from_int(10).pow(20))
+    in_line = List.filled_by(exact.size, at => at).sorted_by(at => (-exact[at], at))
+    spare = wholes[0].sub_int(exact.size).to_int() else panic("it's at most one for each sibling")
+    expect in_line.map(at => wholes[at + 1])
+      == integers(List.filled_by(exact.size, turn => if turn < spare { 2 } else { 1 }))
+  }
 }
