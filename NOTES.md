@@ -23,6 +23,7 @@
 - Fractional figures are shown to four places, with a half going up, so as shown they may not add up
   in the last place. One that would look a whole unit from its final figure gets more places.
 - Remainders are rounded to 12 places before they're compared with each other or with a half.
+  Siblings are tied if theirs are then at most 10^-12 apart, or are linked by others that are.
 - A fractional figure within 10^-18 of a whole number goes to that number, whoever is next in line
   for a spare unit. So does a parent whose children all do.
 - A region with no stores listed counts as a store, and so does a company on its own.

@@ -109,6 +109,10 @@ fn children_of(nodes: [Node], parent: Int?) -> List<Int> {
   List.filled_by(nodes.size, at => at).filter(at => nodes[at].parent == parent)
 }
 
+fn largest_tied(remainder: Int, siblings: [Int]) -> Int {
+  if siblings.has(remainder + 1) { largest_tied(remainder + 1, siblings) } else { remainder }
+}
+
 // Rounds the fit as README.md and NOTES.md word it.
 pub fn finals(nodes: [Node], fit: Fractions) -> List<Integer> {
   var wholes = fit.numerators.map(numerator => floor(numerator, fit.denominator))
@@ -123,7 +127,8 @@ pub fn finals(nodes: [Node], fit: Fractions) -> List<Integer> {
     if children.is_empty() { continue }
     spare = wholes[node].sub(sum_over(children.size, i => wholes[children[i]])).to_int()
       else panic("there's at most a unit for each child")
-    largest_first = children.sorted_by(at => (-remainders[at], at))
+    siblings = children.map(at => remainders[at])
+    largest_first = children.sorted_by(at => (-largest_tied(remainders[at], siblings), at))
     for at in largest_first[..spare] { wholes[at] = wholes[at].add_int(1) }
   }
 

@@ -7,8 +7,8 @@ import ./tree { Tree, total, values }
 
 part proofs/rounding
 
-// Remainders are compared to 12 decimal places. The solver's error is far smaller than that, so
-// a tie in the exact best fit is a tie here too.
+// Remainders are compared to 12 decimal places. The solver's error is far smaller than that, but it
+// can tip a remainder to the next step. So those that are a step apart count as tied too.
 const remainder_steps = 1_000_000_000_000
 
 // `whole` is `ticks` rounded up or down. If `ticks` is a whole number of units, it's that number.
@@ -51,7 +51,15 @@ fn by_remainder(parts: [Integer], unit: Integer) -> List<Int> {
   remainders = parts.map(part => remainder(part, unit))
   var order = List.filled_by(parts.size, at => at)
   order.sort_by_int(at => -remainders[at])
-  order
+
+  // Each run of tied parts is ranked by its largest remainder.
+  var ranks = copy remainders
+  for turn in 1..order.size {
+    (larger, at) = (order[turn - 1], order[turn])
+    if remainders[larger] - remainders[at] <= 1 { ranks[at] = ranks[larger] }
+  }
+
+  List.filled_by(parts.size, at => at).sorted_by(at => -ranks[at])
 }
 
 spec fn sum_of_children(tree: Tree, figures: [Int], entry: Int) -> Int {
