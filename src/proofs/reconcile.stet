@@ -37,15 +37,6 @@ proof fn none_is_negative(shape: Tree, figures: [Int], first: Int) {
   if first < figures.size { none_is_negative(shape, figures, first + 1) }
 }
 
-proof fn safe_for_rival(whole: Int, ticks: Int, unit: Int, rival: Int, parts: Int) {
-  require unit > 0 and parts > 0 and is_safe_rounding(whole, ticks, unit)
-  require (rival - parts * ticks).abs() * 1_000_000_000_000_000_000 <= parts * unit
-  claim is_rounding(whole, rival, parts * unit)
-
-  prove parts * (unit - (whole * unit - ticks)) * 1_000_000_000_000_000_000 > parts * unit
-  prove parts * (unit + (whole * unit - ticks)) * 1_000_000_000_000_000_000 > parts * unit
-}
-
 proof fn safe_for_best_fit(posed: Problem, fractional: [Int], whole: [Int]) {
   require posed.is_best_fit(fractional) and whole.size == fractional.size
   require every entry in 0..whole.size {
@@ -53,21 +44,4 @@ proof fn safe_for_best_fit(posed: Problem, fractional: [Int], whole: [Int]) {
   }
 
   claim rounds_best_fit(posed, fractional, whole)
-
-  prove every rival: [Int] {
-    every parts: Int {
-      if posed.is_as_good(rival, parts, fractional) {
-        whole.size == rival.size and every entry in 0..rival.size {
-          is_rounding(whole[entry], rival[entry], parts * posed.unit.value())
-        }
-      }
-    }
-  } by {
-    prove posed.is_near(rival, parts, fractional)
-    prove every entry in 0..rival.size {
-      is_rounding(whole[entry], rival[entry], parts * posed.unit.value())
-    } by {
-      safe_for_rival(whole[entry], fractional[entry], posed.unit.value(), rival[entry], parts)
-    }
-  }
 }

@@ -41,10 +41,6 @@ proof fn slacks_after_step(tree: Tree, slacks: [Int], error: Int, entry: Int) {
   spec slack = error + sum_of_children(tree, slacks, entry)
   claim error <= slack <= tree.size() * error
   claim are_slacks(tree, slacks.with_item_at(entry, slack), error, entry)
-
-  (first, end) = (tree.first_child(entry), tree.children_end(entry))
-  prove slacks[entry + 1..end] == slacks[entry + 1..first] + slacks[first..end]
-  prove slacks.with_item_at(entry, slack)[entry..first] == [slack] + slacks[entry + 1..first]
 }
 
 proof fn sums_are_near(lows: [Int], highs: [Int], ticks: [Int], slacks: [Int], unit: Int) {
@@ -97,8 +93,6 @@ proof fn choices_are_safe(goal: Goal, lows: [Int], highs: [Int], slacks: [Int]) 
   require 0 < goal.unit < (goal.error + 1) * 1_000_000_000_000_000_000
   require goal.is_met_from(0, lows, highs, slacks)
   claim are_choices(goal.tree, goal.ticks, goal.unit, lows, highs)
-
-  prove every at, low in lows { low * goal.unit <= highs[at] * goal.unit }
 }
 
 // Appending an entry's shares makes it add up, and leaves the earlier entries as they were.
