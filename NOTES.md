@@ -1,6 +1,17 @@
 # Notes
 
 ## Open questions
+- **May a cell run over several lines?** It may, since CSV allows it and spreadsheets save notes
+  that way. But if two rows each have a lone `"` in an ignored column, as a ditto mark, the second
+  row and any between them become part of that cell, and are left out with no warning. Refusing line
+  breaks in cells would stop that, and would refuse such notes too.
+- **Are names that look alike the same name?** They aren't. A store that's listed twice, once in
+  another case or with an invisible character, counts as two stores. Such pairs could be refused.
+- **Do hierarchies with thousands of levels matter?** They get the right figures, but where stores
+  hit zero level after level, the time grows with the square of the depth: 8,000 levels can take 30
+  seconds. Avoiding that needs another solver.
+- **Should other kinds of CSV be read?** Files with semicolons, with lines that end in a lone CR or
+  in another encoding than UTF-8 are refused, though some spreadsheets save them.
 - **How exact must the fractional figures be?** The best fit's exact fractions grow longer with
   every store, so they don't suit a large chain. The program works to a fixed precision instead,
   and keeps each figure within 10^-18 of a unit of the best fit.
@@ -31,11 +42,13 @@
   name. Names of entries have to match exactly, including their case.
 - Blank rows are ignored, above the header too, however many blank cells they have. So are spaces
   and tabs around a cell, inside or outside its quotes. Other kinds of space, such as a no-break
-  one, are ignored too, except that outside a cell's quotes they aren't valid CSV.
+  one, are ignored too, except that outside a cell's quotes they aren't valid CSV. A zero-width
+  space is only ignored in a row that's otherwise blank.
 - Numbers use a decimal point and no thousands separator. They may have any number of digits, and an
   exponent from -999 to 999. The table shows them without an exponent.
 - Mistakes are reported in three stages: bad rows (the first mistake in each), then wrong names and
   parents, then cycles. A stage only runs if those before it found nothing. Reading stops at a row
-  that isn't valid CSV or has the wrong number of cells.
+  that isn't valid CSV or has the wrong number of cells. A file with no entries is reported at
+  line 1.
 - Siblings are printed in the file's order. Past 16 levels the indent stops growing, and the level
   is shown in brackets before the name.

@@ -23,7 +23,9 @@ least sum of weight times squared change. **Final** is in whole units. The compa
 nearest unit, and a half goes up. Then each parent's children are rounded down, and its spare units
 go to those with the largest remainders. A tie goes to the one that's first in the file.
 
-A file of 100,000 stores takes under a second, and a million take about 7 seconds and 700 MB.
+With up to ten levels or so, a file of 100,000 stores takes under a second, and a million take about
+7 seconds and 700 MB. It can take far longer if there are thousands of levels, or weights that are
+hundreds of powers of ten apart.
 
 ## The file
 It's CSV in UTF-8, with a header and a row for each entry, in any order. Pass `-` to read it from
@@ -42,13 +44,15 @@ standard input.
 
 A malformed file gets no figures. Its mistakes go to standard error with their lines, and the exit
 code is 1. The code is 2 for a wrong command line or a file that can't be read, and 3 if the table
-can't be written.
+can't be written. A pipe that closes early, as with `| head`, ends the program with code 141.
 
 ## What's proved, and what isn't
-These are **proved**, for any file, of a run that doesn't stop with a panic (code 101):
+These are **proved**, for any file, of a run that isn't cut short by a panic (code 101), a closed
+pipe or a lack of memory:
 - **Reading** (`read_entries`). Unless the file is refused, each row below the header that isn't
   blank becomes an entry, with that row's name and parent and exactly its forecast and weight. This
-  starts from the text after the csv library has dropped the spaces around quoted cells.
+  starts from the text after the csv library has dropped the spaces around quoted cells. Lines
+  between a cell's quotes are part of that cell, and aren't rows.
 - **Linking** (`link` and `Hierarchy`). The tree has just those entries, each once. An entry's
   children are the entries that name it, in the file's order. The entries are refused if, and only
   if, there are none, or they have a repeated name, an unknown parent, a second company or a cycle.
@@ -75,7 +79,7 @@ The rest is **only tested**:
 - that a well-formed file's rows and numbers are accepted, that spaces around quoted cells are
   dropped, and that invalid CSV, a repeated column and a misspelled number are refused
 - the mistakes' messages and lines
-- which way each figure is rounded
+- which way each figure is rounded, and who wins a tie
 - the order in which siblings are printed, and lining the cells up, which replaces any control
   characters in a name
 - reading the file's bytes, and the two lines of `reconciled_table` that chain the proved steps
