@@ -72,6 +72,72 @@ test "a file with a wrong header or encoding gets its reason too" with scenarios
   })
 }
 
+test "a file is refused if stray quotes join some of its lines" with scenarios {
+  with_note = "name,parent,forecast,weight,note\nCompany,,600,1,\n"
+  (contents, line) = each(
+    // Ditto marks, in the last column and in the second.
+    ("{with_note}Leeds,Company,100,1,refit\nYork,Company,200,1,\"\nBath,Company,300,1,\"\n", 4),
+    (
+      "name,note,parent,forecast,weight\nCompany,,,600,1\nLeeds,refit,Company,100,1\n"
+        + "York,\",Company,200,1\nBath,\",Company,300,1\n",
+      4,
+    ),
+    // A quote that isn't closed and an inch mark, below a real note of two lines.
+    (
+      "name,parent,forecast,weight,note\r\nCompany,,600,1,\"agreed\r\nin May\"\r\n"
+        + "Leeds,Company,100,1,\"refit\r\nYork,Company,200,1,\r\nBath,Company,300,1,screens 55\"\r\n",
+      4,
+    ),
+    // In the header, and in the names.
+    (
+      "name,parent,forecast,weight,\"\nLeeds,Company,100,1,\"\nCompany,,600,1,\nYork,Company,200,1,\n",
+      1,
+    ),
+    (
+      "{header}Company,,600,1\nLeeds,Company,100,1\n\"York,Company,200,1\nBath\",Company,300,1\n",
+      4,
+    ),
+    // A real note with that many commas looks the same.
+    (
+      "name,parent,forecast,weight,note\nCompany,,640,1,\n"
+        + "Leeds,Company,100,1,\"shut in May, June, July\nopen in August, September, October\"\n"
+        + "York,Company,200,1,\nBath,Company,300,1,\n",
+      3,
+    ),
+  )
+  stderr = "reconcile: line {line}: a quoted cell runs over several lines and may hide other rows\n"
+  with_tool(() => {
+    expect run_command("-", input: contents) == CommandResult { exit_code: 1, stderr }
+  })
+}
+
+test "notes that can't hide a row are read, and so are names that differ in case" with scenarios {
+  (contents, second_store) = each(
+    (
+      "name,parent,forecast,weight,\"last year's\nnote\"\nCompany,,640,1,\n"
+        + "Leeds,Company,100,1,\"shut in May, June, July\nopen in August, September\"\n"
+        + "York,Company,200,1,\"tea, milk, eggs, jam, rice, salt\"\nBath,Company,300,1,\n",
+      "York ",
+    ),
+    (
+      "name,parent,forecast,weight,note\nCompany,,640,1,\nLeeds,Company,100,1,refit\n"
+        + "leeds,Company,200,1,\"\"\"\"\nBath,Company,300,1,\"\"\"\"\n",
+      "leeds",
+    ),
+  )
+  stdout = """
+    name     weight  original  fractional  final
+    Company       1       640    630.0000    630
+      Leeds       1       100    110.0000    110
+      {second_store}       1       200    210.0000    210
+      Bath        1       300    310.0000    310
+
+    """
+  with_tool(() => {
+    expect run_command("-", input: contents) == CommandResult { stdout }
+  })
+}
+
 test "a missing file or argument exits with 2" with scenarios {
   with_tool(() => {
     expect run_command("x")
