@@ -52,6 +52,13 @@ spec fn are_entries_of(entries: [Entry], rows: [List<List<u8>>]) -> Bool {
     and every at, entry in entries { is_entry_of(entry, names_in(rows[0]), rows[at + 1]) }
 }
 
+// No cell of several lines has as many commas as separate the columns.
+spec fn hides_no_rows(row: [List<u8>], column_count: Int) -> Bool {
+  every text in row {
+    if text.has('\n') { text.count(byte => byte == ',') < column_count - 1 }
+  }
+}
+
 // `header` has the columns' names, in lower case and without the spaces around them.
 fn cell(header: [Text], row: [Text], column: Str) -> Str {
   claim result == cell_in(bytes_of(header), bytes_of(row), column)
@@ -144,6 +151,12 @@ pub fn read_entries(bytes: [u8]) -> List<Entry> {
         result,
         filled_rows(csv.without_bom(without_spaces_around_quotes(text), true)),
       )
+  }
+
+  // No row is lost inside a cell either, whether that's in the header or below it.
+  claim if succeeds and bytes.utf8() is some(text) {
+    rows = filled_rows(csv.without_bom(without_spaces_around_quotes(text), true))
+    every row in rows { hides_no_rows(row, rows[0].size) }
   }
 
   text = bytes.utf8() else fail Malformed { mistakes: [(first_invalid_line(bytes), :not_utf8)] }

@@ -1,3 +1,5 @@
+import random
+
 const header = "name,parent,forecast,weight\n"
 
 fn summary(text: Str) -> List<Text> {
@@ -82,4 +84,48 @@ test "the header has to have each column once" {
 
 test "text that isn't UTF-8 is refused at its line" {
   expect mistakes_in(concat([header, "a,,1,1\nZ", [0xfc], "rich,a,1,1\n"])) == [(3, :not_utf8)]
+}
+
+// The cells of a header and of `count` rows, as they're typed, with the columns in any order and up
+// to three of notes. No cell begins with a comma, since a stray quote can pair up with such a cell
+// unnoticed (see NOTES.md).
+fn typed_rows(count: Size, edit rng: random.Rng) -> List<List<Text>> {
+  notes: List<Text> = ["", "", "refit", " ", "\"\"", "\"tea, milk,\"", " \"55\"\"\" "]
+  var columns_in_file = columns + List.filled(rng.below(4), "note")
+  rng.shuffle(edit columns_in_file)
+
+  var rows: List<List<Text>> = [columns_in_file]
+  for at in 0..count {
+    rows.push(columns_in_file.map(column => match column {
+      "name" => "n{at}"
+      "parent" => "p{at}"
+      "forecast" => "{100 + at}"
+      "weight" => "{1 + at}"
+      else => notes[rng.below(notes.size)]
+    }))
+  }
+
+  rows
+}
+
+type RowCount = Int where 2 <= it <= 5
+
+test "stray quotes never drop an entry or give it another's numbers" (count: RowCount, seed: u64) {
+  var rng = random.new(seed)
+  rows = typed_rows(count, edit rng)
+  end = ["\n", "\r\n"][rng.below(2)]
+  entries = List.filled_by(count, at => "{at + 2}|n{at}|p{at}|{100 + at}|{1 + at}")
+  expect summary(rows.map(row => row.join(",")).join(end)) == entries
+
+  for _ in 0..100 {
+    var typed = copy rows
+    for edit row in typed[1..] {
+      if rng.below(2) == 0 { continue }
+      edit text = row[rng.below(row.size)]
+      text.insert([0, text.size, rng.below(text.size + 1)][rng.below(3)], "\"")
+    }
+
+    accepted = summary(typed.map(row => row.join(",")).join(end)) catch _ { continue }
+    expect accepted == entries
+  }
 }
