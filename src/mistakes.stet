@@ -5,6 +5,7 @@ import ./number
 pub type Mistake =
   | not_utf8
   | not_csv(csv.ErrorKind)
+  | may_hide_rows
   | missing_column(Text)
   | no_name
   | not_a_number(column: Text, cell: Text)
@@ -22,6 +23,7 @@ pub fn Mistake.message(self) -> Text {
   match self {
     :not_utf8 => "the text isn't UTF-8"
     :not_csv(kind) => "{kind.message()}"
+    :may_hide_rows => "a quoted cell runs over several lines and may hide other rows"
     :missing_column(column) => "the header has no column \"{column}\""
     :no_name => "the name is empty"
     :not_a_number(column, cell) => if cell.is_empty() {

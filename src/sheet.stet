@@ -116,18 +116,30 @@ fn next_filled_row(edit reader: csv.Reader) -> Bool {
   false
 }
 
+// Two stray quotes make one cell of the lines between them. If the row still has the right number
+// of cells, that cell has taken in at least a whole row's commas.
+fn refuse_hidden_rows(row: [Text], column_count: Size) {
+  claim succeeds == hides_no_rows(bytes_of(row), column_count)
+
+  if row.any(text => text.has('\n') and text.count(",") >= column_count - 1) {
+    fail Mistake.may_hide_rows
+  }
+}
+
 fn read_header(edit reader: csv.Reader) -> List<Text> {
   proved require is_plain(reader)
   claim is_plain(reader)
   claim if succeeds and result.size > 0 {
     rows = filled_rows((old reader).remaining())
     rows.size > 0
+      and hides_no_rows(rows[0], rows[0].size)
       and bytes_of(result) == names_in(rows[0])
       and filled_rows(reader.remaining()) == rows[1..]
   }
 
   var header = List<Text>()
   if next_filled_row(edit reader) {
+    refuse_hidden_rows(reader.row, reader.row.size)
     header = reader.row.map(name => unicode.trim(name).lower_ascii())
   }
 
@@ -178,8 +190,10 @@ pub fn read_entries(bytes: [u8]) -> List<Entry> {
         entries.size < rows.size
           and filled_rows(reader.remaining()) == rows[entries.size + 1..]
           and every at, entry in entries { is_entry_of(entry, bytes_of(header), rows[at + 1]) }
+          and every row in rows[..entries.size + 1] { hides_no_rows(row, header.size) }
       }
 
+      refuse_hidden_rows(reader.row, header.size)
       if reader.row.size != header.size {
         fail csv.ParseError { line: reader.line, kind: :wrong_cell_count }
       }
@@ -190,7 +204,10 @@ pub fn read_entries(bytes: [u8]) -> List<Entry> {
       })
     }
   } catch e {
-    found.push((e.line, :not_csv(e.kind)))
+    found.push(match e {
+      csv.ParseError(invalid) => (invalid.line, :not_csv(invalid.kind))
+      Mistake(mistake) => (reader.line, mistake)
+    })
   }
 
   if not found.is_empty() { fail Malformed { mistakes: found } }

@@ -62,6 +62,42 @@ test "reading stops at a row that isn't valid CSV or has the wrong number of cel
   expect mistakes_in("{header},,1,1\n \n{row}\n,,1,1\n") == [(2, :no_name), (4, :not_csv(kind))]
 }
 
+test "a cell of several lines is refused once it has as many commas as the header" {
+  (note_count, comma_count) = (each(1..=3), each(0..=8))
+  (commas, end) = (",".repeat(comma_count), each("\n", "\r\n"))
+  note = each("{end}{commas}", "{commas}{end}", "a{commas.replace(",", ", ")}{end}{end}b")
+  var rows: List<List<Text>> = [columns, ["a", "", "1", "1"], ["b", "a", "1", "1"]]
+  for edit row in rows { row.grow_by(note_count, "") }
+
+  at = each(0..3)
+  rows[at][4 + each(0..note_count)] = " \"{note}\" "
+  text = rows.map(row => row.join(",")).join(end)
+  if comma_count < 3 + note_count {
+    expect read_entries(text).map(entry => entry.name) == ["a", "b"]
+  } else {
+    expect mistakes_in(text) == [(at + 1, :may_hide_rows)]
+  }
+}
+
+test "the commas and the line break have to be in one cell, and a lone CR isn't a line break" {
+  notes = each("\",,,,,,\",\"\n\"", "\",,,\n\",\"\n,,,\"", "\",,,\r,,,\",")
+  expect summary("name,parent,forecast,weight,,\na,,1,1,{notes}") == ["2|a|-|1|1"]
+}
+
+test "reading stops at a row that may hide others, and gives the line where it begins" {
+  row = each(
+    "\"a,,,\n\",,1,1",
+    "\"a\nb\",\",,,\n\",1,1",
+    ",,\",,,\n\",1",
+    "a,,1,\",,,\n\"",
+    "a,\",,,\n\"",
+  )
+  expect mistakes_in("{header},,1,1\n \n{row}\n,,1,1\n") == [(2, :no_name), (4, :may_hide_rows)]
+
+  // That comes before the header's other mistakes.
+  expect mistakes_in("\nname,name,\",,\n\"\n,,\n") == [(2, :may_hide_rows)]
+}
+
 test "every bad row is reported" {
   expect mistakes_in("{header},,1,1\na,,x,1\nb,,1,\nfine,,1,1\nc,,1,0.0\nd,,1,-2\ne,,1\n") == [
     (2, :no_name),
