@@ -165,7 +165,7 @@ pub fn read_entries(bytes: [u8]) -> List<Entry> {
       )
   }
 
-  // No row is lost inside a cell either, whether that's in the header or below it.
+  // No cell of several lines has a whole row's commas, in the header or below it.
   claim if succeeds and bytes.utf8() is some(text) {
     rows = filled_rows(csv.without_bom(without_spaces_around_quotes(text), true))
     every row in rows { hides_no_rows(row, rows[0].size) }

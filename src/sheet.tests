@@ -98,6 +98,13 @@ test "reading stops at a row that may hide others, and gives the line where it b
   expect mistakes_in("\nname,name,\",,\n\"\n,,\n") == [(2, :may_hide_rows)]
 }
 
+// The stray quotes pair up with those of the note `","`, which splits a row's commas between two
+// cells. That's valid CSV, and the one rule for cells of several lines doesn't refuse it.
+test "stray quotes can go unnoticed beside a quoted cell that begins with a comma" {
+  expect summary(",,,{header}x,\",,York,All,200,1\n\",\",,\",Bath,All,300,1\n")
+    == ["2|Bath|All|300|1"]
+}
+
 test "every bad row is reported" {
   expect mistakes_in("{header},,1,1\na,,x,1\nb,,1,\nfine,,1,1\nc,,1,0.0\nd,,1,-2\ne,,1\n") == [
     (2, :no_name),
