@@ -36,11 +36,18 @@ standard input.
     North,Company,640,2
     Leeds,North,410,1
 
-- `name` is unique in the file.
+- `name` is unique in the file. Names match exactly, so `Leeds` and `leeds` are two entries.
 - `parent` is another entry's name, or empty for the company. There can be any number of levels, and
   an entry with no children is a store.
 - `forecast` is a number, such as `410`, `-3.5` or `1.2e3`.
 - `weight` is a number above zero. The higher it is, the more the forecast is trusted.
+
+Other columns, such as notes, are ignored. A quoted cell may run over several lines, but two stray
+quotes, such as ditto marks, also make one cell of the rows between them. So a file is refused if
+any cell, even in the header, has both a line break and at least as many commas as separate the
+header's columns: four commas for five columns, counting the ignored ones. A real note of several
+lines with that many commas is refused too, and has to be put on one line. The rule can miss stray
+quotes if those rows also have a quoted cell that begins with a comma, such as `","`.
 
 A malformed file gets no figures. Its mistakes go to standard error with their lines, and the exit
 code is 1. The code is 2 for a wrong command line or a file that can't be read, and 3 if the table
@@ -52,7 +59,8 @@ pipe or a lack of memory:
 - **Reading** (`read_entries`). Unless the file is refused, each row below the header that isn't
   blank becomes an entry, with that row's name and parent and exactly its forecast and weight. This
   starts from the text after the csv library has dropped the spaces around quoted cells. Lines
-  between a cell's quotes are part of that cell, and aren't rows.
+  between a cell's quotes are part of that cell, and aren't rows. A file is refused if a cell has a
+  line break and as many commas as separate the header's columns.
 - **Linking** (`link` and `Hierarchy`). The tree has just those entries, each once. An entry's
   children are the entries that name it, in the file's order. The entries are refused if, and only
   if, there are none, or they have a repeated name, an unknown parent, a second company or a cycle.
@@ -78,6 +86,8 @@ The rest is **only tested**:
 - that the solver's answer passes the check, and that nothing else panics
 - that a well-formed file's rows and numbers are accepted, that spaces around quoted cells are
   dropped, and that invalid CSV, a repeated column and a misspelled number are refused
+- that the rule on cells of several lines keeps stray quotes from hiding a store, in rows that are
+  otherwise whole and have no quoted cell that begins with a comma
 - the mistakes' messages and lines
 - which way each figure is rounded, and who wins a tie
 - the order in which siblings are printed, and lining the cells up, which replaces any control
