@@ -86,8 +86,8 @@ The rest is **only tested**:
 - that the solver's answer passes the check, and that nothing else panics
 - that a well-formed file's rows and numbers are accepted, that spaces around quoted cells are
   dropped, and that invalid CSV, a repeated column and a misspelled number are refused
-- that the rule on cells of several lines keeps stray quotes from hiding a store, in rows that are
-  otherwise whole and have no quoted cell that begins with a comma
+- that the rule on cells of several lines keeps stray quotes from hiding a store, where each line is
+  a full row but for one stray quote at most, and has no quoted cell that begins with a comma
 - the mistakes' messages and lines
 - which way each figure is rounded, and who wins a tie
 - the order in which siblings are printed, and lining the cells up, which replaces any control
