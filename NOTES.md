@@ -7,16 +7,21 @@ None.
 1. The numbers add up: every parent's final figure is exactly the sum of its children's, at every
    level.
 2. No store is below zero, before or after rounding.
-3. The fractional figures are the best fit: of all figures that add up and have no store below
-   zero, they have the least sum of weight times squared change.
+3. The fractional figures are the best fit: of all figures that add up, have no store below zero
+   and keep every limit, they have the least sum of weight times squared change.
 4. Each final figure is its fractional figure rounded up or down, and the exact best fit's too.
-5. The same file always gives the same result.
+5. The same files always give the same result.
 6. A malformed file is refused with the reason. I never get figures for just a part of it.
 7. If my header is sound, and each line below it is a full row but for one stray quote at most, I
    get either a refusal or a table with a row for every entry. No store is dropped silently, or
    given another's numbers. **The one exception** is where those lines also have a quoted cell that
    begins with a comma, after any spaces or quotes, such as `","`. Stray quotes can pair up with
-   its quotes, and make valid CSV that the rule below doesn't refuse.
+   its quotes, and make valid CSV that the rule below doesn't refuse. The same goes for
+   the rows of a limits file, with the same exception.
+8. Every figure, fractional and final, is within its limits. No limit is ever ignored or loosened.
+9. Well-formed limits are refused only if no figures could keep them all.
+10. Without `--limits`, every file gets the same output and exit code as before there were limits,
+    as fast.
 
 ## Other rules
 - A file is malformed if any cell, even in the header, has both a line break and at least as many
@@ -51,3 +56,10 @@ None.
   is reported at line 1.
 - Siblings are printed in the file's order. Past 16 levels the indent stops growing, and the level
   is shown in brackets before the name.
+- A limits file is read by the same rules as a forecast file, but may have no rows below its header.
+  Both files are read before either is judged, so one that can't be read gives exit code 2 even if
+  the other has mistakes. Giving `--limits` twice is a wrong command line.
+- A limit is whole by its value, so `400e-1` and `-0` are limits. A `min` above its `max` is a bad
+  row. A row with neither limit still has to name an entry that no other row names. An unknown name
+  is reported as unknown on each row that has it, and not as repeated.
+- `at` only looks at the limits that are given. A store at zero with no `min` shows `-`.
