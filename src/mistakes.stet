@@ -15,6 +15,8 @@ pub type Mistake =
   | unknown_parent(Text)
   | second_company(name: Text, first: Text)
   | cycle(names: List<Text>)
+  | not_a_limit(column: Text, cell: Text)
+  | min_above_max(min: Text, max: Text)
 
 // The failure for a file that can't be reconciled. Each mistake comes with its line.
 pub data Malformed { mistakes: List<(Size, Mistake)> }
@@ -38,5 +40,7 @@ pub fn Mistake.message(self) -> Text {
     :second_company(name, first) =>
       "\"{name}\" has no parent, but \"{first}\" is already the top of the hierarchy"
     :cycle(names) => "the parents go in a circle: {names.join(" -> ")}"
+    :not_a_limit(column, cell) => "the {column} {cell} isn't a whole number, zero or more"
+    :min_above_max(low, high) => "the min {low} is above the max {high}"
   }
 }

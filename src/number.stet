@@ -66,6 +66,14 @@ pub fn Number.scaled(self, places: Size) -> Integer {
   @digits.mul(power_of_ten(places - @places))
 }
 
+// Returns the number as an Integer, or none if it isn't whole.
+pub fn Number.whole(self) -> Integer? {
+  claim if result is some(whole) { @is_fraction(whole.value(), 1) }
+
+  division = @digits.div_rem_floor(power_of_ten(@places)) else panic("a power of ten isn't zero")
+  if division.remainder.is_zero() { division.quotient } else { none }
+}
+
 // Returns the nearest number with exactly this many places. A half goes away from zero.
 pub fn Number.rounded(self, places: Size) -> Number {
   claim result.places == places

@@ -1,6 +1,8 @@
-// Reads the rows of a planner's CSV file.
+// Reads the rows of a planner's CSV files: the forecasts, and any limits.
+import big { Integer }
 import csv
 import unicode
+import ./limits { Limit }
 import ./mistakes { Malformed, Mistake }
 import ./number { Number }
 
@@ -9,7 +11,18 @@ pub type Weight = Number where it.digits.sign() > 0
 // A store, a region or the company. Only the company has no parent.
 pub data Entry { line: Size, name: Text, parent: Text?, forecast: Number, weight: Weight }
 
-const columns: List<Text> = ["name", "parent", "forecast", "weight"]
+pub data LimitRow { line: Size, name: Text, limit: Limit }
+
+const entry_columns: List<Text> = ["name", "parent", "forecast", "weight"]
+const limit_columns: List<Text> = ["name", "min", "max"]
+
+// What each row of a file is read as.
+trait Record {
+  spec is_read_from(self, names: [List<u8>], row: [List<u8>]) -> Bool
+
+  read(header: [Text], row: [Text], line: Size) -> Self fails Mistake uses nothing
+    claim if succeeds { result.is_read_from(bytes_of(header), bytes_of(row)) }
+}
 
 // The claims describe a row by its cells' bytes, as `csv.table_of` does.
 spec fn bytes_of(row: [Text]) -> [List<u8>] { row.map(text => text.bytes) }
@@ -37,19 +50,19 @@ spec fn cell_in(names: [List<u8>], row: [List<u8>], column: [u8]) -> [u8] {
   trimmed(row.get(names.find(column) else -1) else [])
 }
 
-spec fn is_entry_of(entry: Entry, names: [List<u8>], row: [List<u8>]) -> Bool {
-  row.size == names.size
-    and entry.name == cell_in(names, row, "name")
-    and (entry.parent else "") == cell_in(names, row, "parent")
-    and entry.parent != ""
-    and entry.forecast.is_written_as(cell_in(names, row, "forecast"))
-    and entry.weight.is_written_as(cell_in(names, row, "weight"))
+// An empty cell is no limit, and any other is exactly this whole number, which isn't negative.
+spec fn is_limit_in(end: Integer?, text: [u8]) -> Bool {
+  some(units) = end else return text.is_empty()
+  units.value() >= 0 and any written: Number {
+    written.is_written_as(text) and written.is_fraction(units.value(), 1)
+  }
 }
 
-// The first row is the header, and there's an entry for each of the others.
-spec fn are_entries_of(entries: [Entry], rows: [List<List<u8>>]) -> Bool {
-  rows.size == entries.size + 1
-    and every at, entry in entries { is_entry_of(entry, names_in(rows[0]), rows[at + 1]) }
+// The first row is the header, and there's a record for each of the others, with as many cells.
+spec fn are_records_of<T: Record>(records: [T], rows: [List<List<u8>>]) -> Bool {
+  rows.size == records.size + 1 and every at, record in records {
+    rows[at + 1].size == rows[0].size and record.is_read_from(names_in(rows[0]), rows[at + 1])
+  }
 }
 
 // No cell of several lines has as many commas as separate the columns.
@@ -71,18 +84,58 @@ fn number_in(header: [Text], row: [Text], column: Str) -> Number {
   number.parse(text) else fail Mistake.not_a_number(column, text)
 }
 
-fn read_entry(header: [Text], row: [Text], line: Size) -> Entry {
-  proved require row.size == header.size
-  claim if succeeds { is_entry_of(result, bytes_of(header), bytes_of(row)) }
-
+fn name_in(header: [Text], row: [Text]) -> Str {
   name = cell(header, row, "name")
   if name.is_empty() { fail Mistake.no_name }
+  name
+}
 
-  parent = cell(header, row, "parent")
-  forecast = number_in(header, row, "forecast")
-  weight = Weight.of(number_in(header, row, "weight"))
-    else fail Mistake.weight_not_positive(cell(header, row, "weight"))
-  Entry { line, name, parent: if parent.is_empty() { none } else { parent }, forecast, weight }
+fn limit_in(header: [Text], row: [Text], column: Str) -> Integer? {
+  claim if succeeds {
+    is_limit_in(result, cell_in(bytes_of(header), bytes_of(row), column))
+  }
+
+  text = cell(header, row, column)
+  if text.is_empty() { return none }
+  if number_in(header, row, column).whole() is some(units) and units.sign() >= 0 { return units }
+  fail Mistake.not_a_limit(column, text)
+}
+
+Entry is Record {
+  spec fn is_read_from(self, names: [List<u8>], row: [List<u8>]) -> Bool {
+    @name == cell_in(names, row, "name")
+      and (@parent else "") == cell_in(names, row, "parent")
+      and @parent != ""
+      and @forecast.is_written_as(cell_in(names, row, "forecast"))
+      and @weight.is_written_as(cell_in(names, row, "weight"))
+  }
+
+  fn read(header: [Text], row: [Text], line: Size) -> Entry {
+    name = name_in(header, row)
+    parent = cell(header, row, "parent")
+    forecast = number_in(header, row, "forecast")
+    weight = Weight.of(number_in(header, row, "weight"))
+      else fail Mistake.weight_not_positive(cell(header, row, "weight"))
+    Entry { line, name, parent: if parent.is_empty() { none } else { parent }, forecast, weight }
+  }
+}
+
+LimitRow is Record {
+  spec fn is_read_from(self, names: [List<u8>], row: [List<u8>]) -> Bool {
+    @name == cell_in(names, row, "name")
+      and is_limit_in(@limit.min, cell_in(names, row, "min"))
+      and is_limit_in(@limit.max, cell_in(names, row, "max"))
+  }
+
+  fn read(header: [Text], row: [Text], line: Size) -> LimitRow {
+    name = name_in(header, row)
+    limit = Limit { min: limit_in(header, row, "min"), max: limit_in(header, row, "max") }
+    if limit.min is some(low) and limit.max is some(high) and low.compare(high) > 0 {
+      fail Mistake.min_above_max(cell(header, row, "min"), cell(header, row, "max"))
+    }
+
+    LimitRow { line, name, limit }
+  }
 }
 
 fn has_text(row: [Text]) -> Bool {
@@ -126,7 +179,7 @@ fn refuse_hidden_rows(row: [Text], column_count: Size) {
   }
 }
 
-fn read_header(edit reader: csv.Reader) -> List<Text> {
+fn read_header(edit reader: csv.Reader, columns: [Text]) -> List<Text> {
   proved require is_plain(reader)
   claim is_plain(reader)
   claim if succeeds and result.size > 0 {
@@ -154,22 +207,31 @@ fn without_spaces_around_quotes(text: Str) -> Text {
   csv.repair(text, ',', csv.Leniency { trim_around_quotes: true })
 }
 
-// Returns the entries in the file's order, or fails with a mistake for each row that has any.
-pub fn read_entries(bytes: [u8]) -> List<Entry> {
-  // No row is skipped, unless it's blank, and the reading doesn't stop early.
-  claim if succeeds {
-    bytes.utf8() is some(text)
-      and are_entries_of(
-        result,
-        filled_rows(csv.without_bom(without_spaces_around_quotes(text), true)),
-      )
-  }
+spec fn is_read_whole<T: Record>(records: [T], bytes: [u8]) -> Bool {
+  some(text) = bytes.utf8() else return false
+  rows = filled_rows(csv.without_bom(without_spaces_around_quotes(text), true))
 
-  // No cell of several lines has a whole row's commas, in the header or below it.
-  claim if succeeds and bytes.utf8() is some(text) {
-    rows = filled_rows(csv.without_bom(without_spaces_around_quotes(text), true))
-    every row in rows { hides_no_rows(row, rows[0].size) }
-  }
+  // No row is skipped, unless it's blank, and the reading doesn't stop early. No cell of several
+  // lines has a whole row's commas, in the header or below it.
+  are_records_of(records, rows) and every row in rows { hides_no_rows(row, rows[0].size) }
+}
+
+pub fn read_entries(bytes: [u8]) -> List<Entry> {
+  claim if succeeds { is_read_whole(result, bytes) }
+
+  read_records<Entry>(bytes, entry_columns)
+}
+
+pub fn read_limits(bytes: [u8]) -> List<LimitRow> {
+  claim if succeeds { is_read_whole(result, bytes) }
+
+  read_records<LimitRow>(bytes, limit_columns)
+}
+
+// Returns the records in the file's order, or fails with a mistake for each row that has any.
+fn read_records<T: Record + Owned>(bytes: [u8], columns: [Text]) -> List<T> {
+  proved require columns.size > 0
+  claim if succeeds { is_read_whole(result, bytes) }
 
   text = bytes.utf8() else fail Malformed { mistakes: [(first_invalid_line(bytes), :not_utf8)] }
   strict = without_spaces_around_quotes(text)
@@ -177,9 +239,9 @@ pub fn read_entries(bytes: [u8]) -> List<Entry> {
 
   // `csv.named_reader` would take a blank row for the header, or refuse it for its length.
   var reader = csv.reader(strict, ',')
-  var entries = List<Entry>(), found = List<(Size, Mistake)>()
+  var records = List<T>(), found = List<(Size, Mistake)>()
   {
-    header = read_header(edit reader)
+    header = read_header(edit reader, columns)
     for column in columns {
       if not header.has(column) { found.push((reader.line, :missing_column(column))) }
     }
@@ -187,10 +249,12 @@ pub fn read_entries(bytes: [u8]) -> List<Entry> {
     has_columns = found.is_empty()
     while has_columns and next_filled_row(edit reader) {
       invariant if found.is_empty() {
-        entries.size < rows.size
-          and filled_rows(reader.remaining()) == rows[entries.size + 1..]
-          and every at, entry in entries { is_entry_of(entry, bytes_of(header), rows[at + 1]) }
-          and every row in rows[..entries.size + 1] { hides_no_rows(row, header.size) }
+        records.size < rows.size
+          and filled_rows(reader.remaining()) == rows[records.size + 1..]
+          and every at, record in records {
+            rows[at + 1].size == header.size and record.is_read_from(bytes_of(header), rows[at + 1])
+          }
+          and every row in rows[..records.size + 1] { hides_no_rows(row, header.size) }
       }
 
       refuse_hidden_rows(reader.row, header.size)
@@ -198,7 +262,7 @@ pub fn read_entries(bytes: [u8]) -> List<Entry> {
         fail csv.ParseError { line: reader.line, kind: :wrong_cell_count }
       }
 
-      entries.push(read_entry(header, reader.row, reader.line) catch mistake {
+      records.push(T.read(header, reader.row, reader.line) catch mistake {
         found.push((reader.line, mistake))
         continue
       })
@@ -211,7 +275,7 @@ pub fn read_entries(bytes: [u8]) -> List<Entry> {
   }
 
   if not found.is_empty() { fail Malformed { mistakes: found } }
-  entries
+  records
 }
 
 fn first_invalid_line(bytes: [u8]) -> Size {

@@ -66,7 +66,7 @@ test "a cell of several lines is refused once it has as many commas as the heade
   (note_count, comma_count) = (each(1..=3), each(0..=8))
   (commas, end) = (",".repeat(comma_count), each("\n", "\r\n"))
   note = each("{end}{commas}", "{commas}{end}", "a{commas.replace(",", ", ")}{end}{end}b")
-  var rows: List<List<Text>> = [columns, ["a", "", "1", "1"], ["b", "a", "1", "1"]]
+  var rows: List<List<Text>> = [entry_columns, ["a", "", "1", "1"], ["b", "a", "1", "1"]]
   for edit row in rows { row.grow_by(note_count, "") }
 
   at = each(0..3)
@@ -134,7 +134,7 @@ test "text that isn't UTF-8 is refused at its line" {
 // unnoticed (see NOTES.md).
 fn typed_rows(count: Size, edit rng: random.Rng) -> List<List<Text>> {
   notes: List<Text> = ["", "", "refit", " ", "\"\"", "\"tea, milk,\"", " \"55\"\"\" "]
-  var columns_in_file = columns + List.filled(rng.below(4), "note")
+  var columns_in_file = entry_columns + List.filled(rng.below(4), "note")
   rng.shuffle(edit columns_in_file)
 
   var rows: List<List<Text>> = [columns_in_file]
@@ -171,4 +171,50 @@ test "stray quotes never drop an entry or give it another's numbers" (count: Row
     accepted = summary(typed.map(row => row.join(",")).join(end)) catch _ { continue }
     expect accepted == entries
   }
+}
+
+fn limits_summary(text: Str) -> List<Text> {
+  read_limits(text).map(row => {
+    "{row.line}|{row.name}|{row.limit.min?.decimal() else "-"}|{row.limit.max?.decimal() else "-"}"
+  })
+}
+
+fn mistakes_in_limits(bytes: [u8]) -> List<(Size, Mistake)> {
+  _ = read_limits(bytes) catch e { return e.mistakes }
+  []
+}
+
+test "a limits file is read by the same rules, and an empty cell is no limit" {
+  expect limits_summary(
+    "\u{FEFF}Max, Name ,why,MIN\r\n5, \"a, b\" ,x,\r\n,,,\r\n ,c,,2\r\n,d,,\r\n"
+  ) == ["2|a, b|-|5", "4|c|2|-", "5|d|-|-"]
+  expect limits_summary("name,min,max") == []
+}
+
+test "a limit is a whole number, however it's written" {
+  (forty, zero) = (each("40", "40.0", "4e1", "+40", "400e-1", "040"), each("0", "-0", "0.0e-999"))
+  expect limits_summary("name,min,max\na,{zero},{forty}\nb,{forty},40") == ["2|a|0|40", "3|b|40|40"]
+  expect limits_summary("name,min,max\na,,1e30") == ["2|a|-|1{"0".repeat(30)}"]
+}
+
+test "every bad row of limits is reported, with its first mistake" {
+  expect mistakes_in_limits(
+    "name,min,max\n,x,1\na,x,-1\nb,,2.5\nc,-1,\nfine,1,1\nd,1e1,9\ne,1\n,,1"
+  )
+    == [
+      (2, :no_name),
+      (3, :not_a_number("min", "x")),
+      (4, :not_a_limit("max", "2.5")),
+      (5, :not_a_limit("min", "-1")),
+      (7, :min_above_max("1e1", "9")),
+      (8, :not_csv(:wrong_cell_count)),
+    ]
+}
+
+test "a limits file needs each of its own columns once, and may not hide rows" {
+  expect mistakes_in_limits("name,max\n") == [(1, :missing_column("min"))]
+  expect mistakes_in_limits("").size == 3
+  expect mistakes_in_limits("name,min,max,Min\n") == [(1, :not_csv(:duplicate_column))]
+  expect mistakes_in_limits("name,min,max,weight,weight\n") == []
+  expect mistakes_in_limits("name,min,max,why\na,1,2,\"\nb,3,4,\"\n") == [(2, :may_hide_rows)]
 }
