@@ -1,4 +1,5 @@
 // What can be wrong with a planner's file, and how it's reported.
+import big { Integer }
 import csv
 import ./number
 
@@ -17,6 +18,9 @@ pub type Mistake =
   | cycle(names: List<Text>)
   | not_a_limit(column: Text, cell: Text)
   | min_above_max(min: Text, max: Text)
+  | unknown_name(Text)
+  | max_too_low(name: Text, max: Integer, needed: Integer)
+  | min_too_high(name: Text, min: Integer, allowed: Integer)
 
 // The failure for a file that can't be reconciled. Each mistake comes with its line.
 pub data Malformed { mistakes: List<(Size, Mistake)> }
@@ -42,5 +46,10 @@ pub fn Mistake.message(self) -> Text {
     :cycle(names) => "the parents go in a circle: {names.join(" -> ")}"
     :not_a_limit(column, cell) => "the {column} {cell} isn't a whole number, zero or more"
     :min_above_max(low, high) => "the min {low} is above the max {high}"
+    :unknown_name(name) => "the forecast file has no entry \"{name}\""
+    :max_too_low(name, high, needed) =>
+      "\"{name}\" has a max of {high}, but the entries below it need at least {needed}"
+    :min_too_high(name, low, allowed) =>
+      "\"{name}\" has a min of {low}, but the entries below it allow at most {allowed}"
   }
 }

@@ -2,7 +2,7 @@
 import big { Integer }
 import csv
 import unicode
-import ./limits { Limit }
+import ./limits { Limit, are_in_order }
 import ./mistakes { Malformed, Mistake }
 import ./number { Number }
 
@@ -129,12 +129,12 @@ LimitRow is Record {
 
   fn read(header: [Text], row: [Text], line: Size) -> LimitRow {
     name = name_in(header, row)
-    limit = Limit { min: limit_in(header, row, "min"), max: limit_in(header, row, "max") }
-    if limit.min is some(low) and limit.max is some(high) and low.compare(high) > 0 {
+    (low, high) = (limit_in(header, row, "min"), limit_in(header, row, "max"))
+    if not are_in_order(low, high) {
       fail Mistake.min_above_max(cell(header, row, "min"), cell(header, row, "max"))
     }
 
-    LimitRow { line, name, limit }
+    LimitRow { line, name, limit: Limit { min: low, max: high } }
   }
 }
 

@@ -1,0 +1,105 @@
+import random
+import ./helpers { ChildCount, tree_of }
+
+const forecasts = """
+  name,parent,forecast,weight
+  All,,1,1
+  North,All,1,1
+  Leeds,North,1,1
+  York,North,1,1
+  South,All,1,1
+  Coast,South,1,1
+  Truro,Coast,1,1
+  Bath,South,1,1
+  """
+
+fn linked(forecast_file: Str, rows: Str) -> Limits {
+  link(hierarchy.link(sheet.read_entries(forecast_file)), sheet.read_limits("name,min,max\n{rows}"))
+}
+
+fn messages_for(rows: Str) -> List<Text> {
+  _ = linked(forecasts, rows) catch e {
+    return e.mistakes.map(((line, mistake)) => "{line}: {mistake.message()}")
+  }
+
+  []
+}
+
+test "each limit goes to the entry that it names" {
+  found = linked(forecasts, "York,1,2\nAll,,9")
+  expect found.keys() == [4, 0]
+  expect found.values().map(limit => limit.max?.to_int()) == [2, 9]
+  expect linked(forecasts, "").is_empty()
+}
+
+test "every unknown or repeated name is reported, and then no clashes are" {
+  expect messages_for("All,,0\nYork,5,\nyork,,\nYork,,\nyork,,\nYork,5,") == [
+    "4: the forecast file has no entry \"york\"",
+    "5: the name \"York\" is already used on line 3",
+    "6: the forecast file has no entry \"york\"",
+    "7: the name \"York\" is already used on line 3",
+  ]
+}
+
+test "limits that only just fit are accepted" {
+  expect messages_for("All,12,12\nLeeds,3,3\nYork,4,4\nSouth,5,\nTruro,,5\nBath,0,0") == []
+
+  // York allows any amount.
+  expect messages_for("North,1e30,\nLeeds,,0") == []
+}
+
+test "what's needed and allowed is passed up through entries with no limits" {
+  expect messages_for("All,,11\nLeeds,3,\nYork,4,\nTruro,5,")
+    == ["2: \"All\" has a max of 11, but the entries below it need at least 12"]
+  expect messages_for("North,,7\nTruro,,4\nBath,,0\nAll,1.2e1,")
+    == ["5: \"All\" has a min of 12, but the entries below it allow at most 11"]
+}
+
+test "only the lowest clashes are reported, in the file's order" {
+  // South doesn't clash, since Bath allows any amount. But Coast's clash is still below All.
+  expect messages_for("All,,1\nCoast,5,\nTruro,,4")
+    == ["3: \"Coast\" has a min of 5, but the entries below it allow at most 4"]
+  expect messages_for("All,,1\nCoast,5,\nTruro,,4\nNorth,,2\nYork,3,") == [
+    "3: \"Coast\" has a min of 5, but the entries below it allow at most 4",
+    "5: \"North\" has a max of 2, but the entries below it need at least 3",
+  ]
+}
+
+// Returns every figure up to 12 that the entry could have, by trying all of its children's.
+fn possible_figures(shape: Tree, ends: [(Int?, Int?)], entry: Int) -> List<Int> {
+  all = List.filled_by(13, figure => figure)
+  var sums: List<Int> = if shape.is_store(entry) { all } else { [0] }
+  for child in shape.first_child(entry)..shape.children_end(entry) {
+    figures = possible_figures(shape, ends, child)
+    sums = all.filter(sum => figures.any(figure => sums.has(sum - figure)))
+  }
+
+  sums.filter(sum => (ends[entry].0 else 0) <= sum <= (ends[entry].1 else 12))
+}
+
+type FewCounts = List<ChildCount> where it.size <= 6 and it.sum() <= 8
+
+test "limits are refused just when no figures could keep them" (counts: FewCounts, seed: u64) {
+  var rng = random.new(seed)
+  shape = tree_of([2] + counts)
+
+  // The company's max of 12 at most keeps every figure among those that are tried.
+  ends = List.filled_by(shape.size(), entry => {
+    low = rng.below(4)
+    high = low + rng.below(if entry == 0 { 10 } else { 4 })
+    (
+      if rng.below(2) == 0 { some(low) } else { none },
+      if entry == 0 or rng.below(2) == 0 { some(high) } else { none },
+    )
+  })
+
+  var file = "name,parent,forecast,weight\n", rows = ""
+  for entry, (low, high) in ends {
+    parent = shape.starts[1..].find_where(end => 0 < entry < end)
+    file += "n{entry},{parent.map(above => "n{above}") else ""},1,1\n"
+    rows += "n{entry},{low.map(units => "{units}") else ""},{high.map(units => "{units}") else ""}\n"
+  }
+
+  is_accepted = (linked(file, rows).size == ends.size) catch _ { false }
+  expect is_accepted == not possible_figures(shape, ends, 0).is_empty()
+}
