@@ -1,5 +1,6 @@
 // The least-squares problem, what its best fit is, and a check that recognizes it.
 import big { Integer }
+import ./limits { Limits, keeps_limits, limit_of }
 import ./tree { Tree, values }
 
 part proofs/problem
@@ -9,7 +10,14 @@ pub const accurate_places = 18
 
 // Forecasts and figures are whole numbers of *ticks*, and `unit` is how many ticks make one unit.
 // The weights are whole too, since multiplying all of them by one number changes nothing.
-pub data Problem { tree: Tree, unit: Integer, forecasts: List<Integer>, weights: List<Integer> }
+// The limits are in units.
+pub data Problem {
+  tree: Tree,
+  unit: Integer,
+  forecasts: List<Integer>,
+  weights: List<Integer>,
+  limits: Limits = Limits(),
+}
   where forecasts.size == tree.size()
     and weights.size == tree.size()
     and unit.sign() > 0
@@ -30,11 +38,13 @@ pub spec fn Problem.misfit(self, figures: [Int], parts: Int, count: Int) -> Int 
   @misfit(figures, parts, count - 1) + @weights[count - 1].value() * change * change
 }
 
-// `rival`, which is in `parts`ths of a tick, is allowed and fits at least as well as `figures`.
+// `rival`, which is in `parts`ths of a tick, is allowed, keeps every limit and fits at least as
+// well as `figures`.
 pub spec fn Problem.is_as_good(self, rival: [Int], parts: Int, figures: [Int]) -> Bool {
   count = @tree.size()
   parts > 0
     and is_allowed(@tree, rival)
+    and keeps_limits(@limits, rival, parts * @unit.value())
     and @misfit(rival, parts, count) <= parts * parts * @misfit(figures, 1, count)
 }
 
@@ -55,64 +65,79 @@ pub spec fn Problem.is_best_fit(self, figures: [Int]) -> Bool {
   }
 }
 
-// Returns an entry's change times its weight.
-fn Problem.pull(self, figures: [Integer], entry: Int) -> Integer {
-  claim result.value() == @pulls(values(figures))[entry]
-
-  figures[entry].sub(@forecasts[entry]).mul(@weights[entry])
+// Returns an entry's min in ticks, or else zero, since no figure is below that.
+pub fn Problem.lowest(self, entry: Int) -> Integer {
+  limit_of(@limits, entry).min?.mul(@unit) else Integer.from_int(0)
 }
 
-// Returns each entry's pull plus those of all the entries above it. For a store, that's half the
-// rate at which the misfit grows as the store's figure does.
-fn Problem.slopes(self, figures: [Integer]) -> List<Integer> {
-  proved require figures.size == @tree.size()
-  claim are_slopes(@tree, values(result), @pulls(values(figures)))
+// Returns an entry's max in ticks, if it has one.
+pub fn Problem.highest(self, entry: Int) -> Integer? { limit_of(@limits, entry).max?.mul(@unit) }
 
-  var slopes: List<Integer> = [@pull(figures, 0)]
-  for parent in 0..@tree.size() {
-    invariant slopes.size == @tree.starts[parent]
-    invariant slopes[0].value() == @pulls(values(figures))[0]
-    invariant every done in 0..parent {
-      @tree.children_end(done) <= slopes.size
-        and passes_slope(@tree, values(slopes), @pulls(values(figures)), done)
-    }
-
-    first = @tree.first_child(parent)
-    children = List.filled_by(
-      @tree.children_end(parent) - first,
-      at => slopes[parent].add(@pull(figures, first + at)),
-    )
-    proof passes_after_append(
-      @tree,
-      values(slopes),
-      values(children),
-      @pulls(values(figures)),
-      parent,
-    )
-    prove values(slopes + children) == values(slopes) + values(children)
-    slopes.append(children)
+// Checks that the entry has all but nothing to gain by moving: its slope is all but flat, or else
+// it's all but at the limit that lies downhill.
+fn Problem.is_at_rest(
+  self,
+  entry: Int,
+  figure: Integer,
+  slope: Integer,
+  tolerance: Integer,
+) -> Bool {
+  proved require tolerance.value() >= 0
+  claim if result {
+    @rests(entry, figure.value(), slope.value(), tolerance.value())
   }
 
-  slopes
+  if slope.abs().compare(tolerance) <= 0 { return true }
+  limit = if slope.sign() > 0 { some(@lowest(entry)) } else { @highest(entry) }
+  limit is some(end)
+    and figure.sub(end).mul(slope).mul_int(2).compare(tolerance.mul(tolerance)) <= 0
 }
 
-// Checks that no store would improve the fit by moving: its slope is all but flat, or else it's at
-// zero and would only gain by going lower. These are the Karush-Kuhn-Tucker conditions.
-pub fn Problem.is_settled(self, figures: [Integer]) -> Bool {
+// Returns half the rate at which the misfit grows with an entry's figure, if the entry is paid the
+// price `received` for it and pays its children its own price. Over figures that add up, those
+// payments cancel out.
+fn Problem.slope(
+  self,
+  figures: [Integer],
+  prices: [Integer],
+  entry: Int,
+  received: Integer,
+) -> Integer {
+  proved require figures.size == prices.size == @tree.size() and 0 <= entry < figures.size
+  claim result.value()
+    == @pulls(values(figures))[entry] - received.value() + paid(@tree, values(prices))[entry]
+
+  slope = figures[entry].sub(@forecasts[entry]).mul(@weights[entry]).sub(received)
+  if @tree.is_store(entry) { slope } else { slope.add(prices[entry]) }
+}
+
+// Checks that no entry would improve the fit by moving. These are the Karush-Kuhn-Tucker
+// conditions. `prices` has each parent's price, and any that pass show that the fit is the best.
+pub fn Problem.is_settled(self, figures: [Integer], prices: [Integer]) -> Bool {
+  require prices.size == @tree.size()
   proved require is_allowed(@tree, values(figures))
   claim if result { @is_best_fit(values(figures)) }
 
   count = @tree.size()
   divisor = Integer.from_int(10.pow(accurate_places)).mul_int(count + 1)
   tolerance = @unit.div_rounded(divisor, :floor) else panic("the divisor is positive")
-  slopes = @slopes(figures)
-  for entry, slope in slopes {
-    is_held_at_zero = figures[entry].is_zero() and slope.sign() > 0
-    if @tree.is_store(entry) and not is_held_at_zero and slope.abs().compare(tolerance) > 0 {
-      return false
+  if not @is_at_rest(0, figures[0], @slope(figures, prices, 0, Integer.from_int(0)), tolerance) {
+    return false
+  }
+
+  for parent in 0..count {
+    invariant @all_rest(values(figures), values(prices), tolerance.value(), @tree.starts[parent])
+
+    for child in @tree.first_child(parent)..@tree.children_end(parent) {
+      invariant @all_rest(values(figures), values(prices), tolerance.value(), child)
+
+      slope = @slope(figures, prices, child, prices[parent])
+      prove @tree.is_child(child, parent) and @tree.parent_of(child) == parent
+      prove slope.value() == @slopes(values(figures), values(prices))[child]
+      if not @is_at_rest(child, figures[child], slope, tolerance) { return false }
     }
   }
 
-  proof settled_is_best(self, values(figures), values(slopes), tolerance.value())
+  proof settled_is_best(self, values(figures), values(prices), tolerance.value())
   true
 }

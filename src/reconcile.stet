@@ -2,7 +2,7 @@
 import big { Integer }
 import ./hierarchy { Hierarchy }
 import ./number { Number, ten_to }
-import ./problem { Problem }
+import ./problem { Problem, none_is_negative }
 import ./rounding { is_rounding, is_safe_rounding, round_to_units }
 import ./sheet { Entry }
 import ./solver

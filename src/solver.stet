@@ -28,6 +28,9 @@ fn Response.plus(self, other: Response) -> Response {
   Response { base: @base.add(other.base), give: @give.add(other.give) }
 }
 
+// `prices` has the price that each parent gives its children.
+data Fit { figures: List<Integer>, prices: List<Integer> }
+
 type Solver { problem: read Problem, scale: Integer, is_held: List<Bool> }
 
 fn Solver.new(problem: Problem) -> Solver {
@@ -78,9 +81,9 @@ fn Solver.children_responses(self) -> List<Response> {
 
 // Returns the stores' best figures if those that aren't held may go negative. Parents are left
 // at 0.
-fn Solver.store_figures(self) -> List<Integer> {
-  claim result.size == @problem.tree.size()
-  claim every entry, figure in result {
+fn Solver.fit(self) -> Fit {
+  claim result.figures.size == result.prices.size == @problem.tree.size()
+  claim every entry, figure in result.figures {
     figure.sign() == 0 or @problem.tree.is_store(entry) and not @is_held[entry]
   }
 
@@ -91,27 +94,29 @@ fn Solver.store_figures(self) -> List<Integer> {
   for entry in 0..shape.size() {
     forecast = @problem.forecasts[entry]
     weight = @problem.weights[entry]
+
+    // Until its turn, an entry's place holds the price that its parent gave it.
+    received = replace(edit prices[entry], Integer.from_int(0))
     if not shape.is_store(entry) {
-      push = prices[entry].add(weight.mul(forecast.sub(sums[entry].base)))
+      push = received.add(weight.mul(forecast.sub(sums[entry].base)))
       price = divide(push.mul(@scale), @stiffness(entry, sums[entry]))
       for child in shape.first_child(entry)..shape.children_end(entry) { prices[child] = price }
+      prices[entry] = price
     } else if not @is_held[entry] {
-      figures[entry] = forecast.add(divide(prices[entry], weight))
+      figures[entry] = forecast.add(divide(received, weight))
     }
   }
 
-  figures
+  Fit { figures, prices }
 }
 
-// The problem's unit has to have at least `places_needed` places.
-pub fn best_fit(problem: Problem) -> List<Integer> {
-  claim is_allowed(problem.tree, values(result))
-  claim problem.is_best_fit(values(result))
+fn fit_without_limits(problem: Problem) -> Fit {
+  claim is_allowed(problem.tree, values(result.figures))
   claim terminates
 
-  var solver = Solver.new(problem), figures = solver.store_figures()
-  while figures.any(figure => figure.sign() < 0) {
-    invariant every entry, figure in figures {
+  var solver = Solver.new(problem), fit = solver.fit()
+  while fit.figures.any(figure => figure.sign() < 0) {
+    invariant every entry, figure in fit.figures {
       figure.sign() == 0 or problem.tree.is_store(entry) and not solver.is_held[entry]
     }
 
@@ -122,17 +127,27 @@ pub fn best_fit(problem: Problem) -> List<Integer> {
 
     // A store that's at zero is held too. Far down a deep tree, a negative figure can be smaller
     // than a tick, and finding those stores a few at a time would take a round for each few.
-    for entry, figure in figures {
+    for entry, figure in fit.figures {
       invariant solver.is_held.count(is_held => not is_held)
-        <= free - Int(any done in 0..entry { figures[done].sign() < 0 })
+        <= free - Int(any done in 0..entry { fit.figures[done].sign() < 0 })
 
       if problem.tree.is_store(entry) and figure.sign() <= 0 { solver.is_held[entry] = true }
     }
 
-    figures = solver.store_figures()
+    fit = solver.fit()
   }
 
-  problem.tree.add_up(edit figures)
-  if not problem.is_settled(figures) { panic("the solver missed the best fit") }
-  figures
+  problem.tree.add_up(edit fit.figures)
+  fit
+}
+
+// The problem's unit has to have at least `places_needed` places.
+pub fn best_fit(problem: Problem) -> List<Integer> {
+  claim is_allowed(problem.tree, values(result))
+  claim problem.is_best_fit(values(result))
+  claim terminates
+
+  fit = fit_without_limits(problem)
+  if not problem.is_settled(fit.figures, fit.prices) { panic("the solver missed the best fit") }
+  fit.figures
 }

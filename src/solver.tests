@@ -75,5 +75,6 @@ test "larger trees pass the check too" (counts: List<ChildCount>, seed: u64, spr
   shape = tree_of([4, 3, 2] + counts)
   (forecasts, weights) = random_problem(shape, seed, spread, largest: 10.pow(1 + Int(seed % 18)))
   posed = problem_of(shape, forecasts, weights)
-  expect posed.is_settled(best_fit(posed))
+  fit = fit_without_limits(posed)
+  expect posed.is_settled(fit.figures, fit.prices)
 }

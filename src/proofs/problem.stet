@@ -1,49 +1,67 @@
-// Why flat slopes mean the best fit.
+// Why entries that are all at rest mean the best fit.
 //
 // Say that a rival differs from the figures by `moves`. Its misfit is greater by the sum of
-// weight * move^2 + 2 * pull * move. The moves add up, so the sum of pull * move over all entries
-// equals the sum of slope * move over the stores. With flat slopes that sum can gain very little,
-// while one large move would lose more by its square.
+// weight * move^2 + 2 * pull * move. The moves add up, so the prices cancel out, and the sum of
+// pull * move equals the sum of slope * move. With flat slopes, or no room to move downhill, that
+// sum can gain very little, while one large move would lose more by its square.
 part of problem
 
+// Each entry's change times its weight.
 spec fn Problem.pulls(self, figures: [Int]) -> [Int] {
   range_list(0, @tree.size()).map(
     entry => ((figures.get(entry) else 0) - @forecasts[entry].value()) * @weights[entry].value()
   )
 }
 
-spec fn passes_slope(tree: Tree, slopes: [Int], pulls: [Int], parent: Int) -> Bool {
-  every child in tree.first_child(parent)..tree.children_end(parent) {
-    slopes[child] == slopes[parent] + pulls[child]
+// The price that each entry pays its children. A store has none to pay.
+spec fn paid(tree: Tree, prices: [Int]) -> [Int] {
+  range_list(0, tree.size())
+    .map(entry => if tree.is_store(entry) { 0 } else { prices.get(entry) else 0 })
+}
+
+spec fn Problem.slopes(self, figures: [Int], prices: [Int]) -> [Int] {
+  claim result.size == @tree.size()
+
+  range_list(0, @tree.size()).map(entry => {
+    received = if entry == 0 { 0 } else { paid(@tree, prices)[@tree.parent_of(entry)] }
+    @pulls(figures)[entry] - received + paid(@tree, prices)[entry]
+  })
+}
+
+spec fn are_slopes(tree: Tree, slopes: [Int], pulls: [Int], prices: [Int]) -> Bool {
+  slopes.size == pulls.size == prices.size == tree.size()
+    and slopes[0] == pulls[0] + prices[0]
+    and every parent in 0..tree.size() {
+      (if tree.is_store(parent) { prices[parent] == 0 })
+        and every child in tree.first_child(parent)..tree.children_end(parent) {
+          slopes[child] == pulls[child] - prices[parent] + prices[child]
+        }
+    }
+}
+
+spec fn Problem.rests(self, entry: Int, figure: Int, slope: Int, tolerance: Int) -> Bool {
+  limit = limit_of(@limits, entry)
+  lowest = if limit.min is some(low) { low.value() * @unit.value() } else { 0 }
+  slope.abs() <= tolerance
+    or slope > 0 and 2 * ((figure - lowest) * slope) <= tolerance * tolerance
+    or slope < 0
+      and limit.max is some(high)
+      and 2 * ((figure - high.value() * @unit.value()) * slope) <= tolerance * tolerance
+}
+
+// The first `count` entries are at rest.
+spec fn Problem.all_rest(self, figures: [Int], prices: [Int], tolerance: Int, count: Int) -> Bool {
+  count <= figures.size == @tree.size() and every entry in 0..count {
+    @rests(entry, figures[entry], @slopes(figures, prices)[entry], tolerance)
   }
 }
 
-spec fn are_slopes(tree: Tree, slopes: [Int], pulls: [Int]) -> Bool {
-  slopes.size == tree.size()
-    and pulls.size == tree.size()
-    and slopes[0] == pulls[0]
-    and every parent in 0..tree.size() { passes_slope(tree, slopes, pulls, parent) }
-}
+pub proof fn none_is_negative(shape: Tree, figures: [Int], first: Int) {
+  require is_allowed(shape, figures) and 0 <= first <= figures.size
+  claim every entry in first..figures.size { figures[entry] >= 0 }
+  decreases figures.size - first
 
-proof fn passes_after_append(
-  tree: Tree,
-  slopes: [Int],
-  children: [Int],
-  pulls: [Int],
-  parent: Int,
-) {
-  require 0 <= parent < tree.size() == pulls.size and slopes.size == tree.first_child(parent)
-  require slopes.size + children.size == tree.children_end(parent)
-  require every at in 0..children.size { children[at] == slopes[parent] + pulls[slopes.size + at] }
-  require every done in 0..parent {
-    tree.children_end(done) <= slopes.size and passes_slope(tree, slopes, pulls, done)
-  }
-
-  claim every done in 0..=parent { passes_slope(tree, slopes + children, pulls, done) }
-}
-
-spec fn is_flat(slope: Int, figure: Int, tolerance: Int) -> Bool {
-  -tolerance <= slope and (figure == 0 or slope <= tolerance)
+  if first < figures.size { none_is_negative(shape, figures, first + 1) }
 }
 
 spec fn moves_to(rival: [Int], parts: Int, figures: [Int]) -> [Int] {
@@ -59,13 +77,6 @@ spec fn dot(a: [Int], b: [Int], count: Int) -> Int {
   dot(a, b, count - 1) + a[count - 1] * b[count - 1]
 }
 
-// The same, for only the stores.
-spec fn store_dot(tree: Tree, a: [Int], b: [Int], count: Int) -> Int {
-  if not 0 < count <= min(tree.size(), min(a.size, b.size)) { return 0 }
-  last = if tree.is_store(count - 1) { a[count - 1] * b[count - 1] } else { 0 }
-  store_dot(tree, a, b, count - 1) + last
-}
-
 proof fn moves_add_up(tree: Tree, rival: [Int], parts: Int, figures: [Int]) {
   require tree.adds_up(rival) and tree.adds_up(figures)
   claim tree.adds_up(moves_to(rival, parts, figures))
@@ -74,31 +85,48 @@ proof fn moves_add_up(tree: Tree, rival: [Int], parts: Int, figures: [Int]) {
 proof fn dot_of_siblings(
   slopes: [Int],
   pulls: [Int],
+  prices: [Int],
   moves: [Int],
-  above: Int,
+  received: Int,
   start: Int,
   end: Int,
 ) {
-  require slopes.size == pulls.size == moves.size and 0 <= start <= end <= moves.size
-  require every child in start..end { slopes[child] == above + pulls[child] }
+  require slopes.size == pulls.size == prices.size == moves.size and 0 <= start <= end <= moves.size
+  require every child in start..end { slopes[child] == pulls[child] - received + prices[child] }
   claim dot(slopes, moves, end) - dot(slopes, moves, start)
-    == dot(pulls, moves, end) - dot(pulls, moves, start) + above * moves[start..end].sum()
+    == dot(pulls, moves, end)
+      - dot(pulls, moves, start)
+      + dot(prices, moves, end)
+      - dot(prices, moves, start)
+      - received * moves[start..end].sum()
 
-  if start < end { dot_of_siblings(slopes, pulls, moves, above, start, end - 1) }
+  if start < end {
+    dot_of_siblings(slopes, pulls, prices, moves, received, start, end - 1)
+  }
 }
 
-// Each parent among the first `count` entries has handed its term on to its children.
-proof fn pulls_reach_stores(tree: Tree, slopes: [Int], pulls: [Int], moves: [Int], count: Int) {
-  require are_slopes(tree, slopes, pulls) and tree.adds_up(moves) and 0 <= count <= tree.size()
-  claim dot(pulls, moves, tree.starts[count])
-    == store_dot(tree, slopes, moves, count)
-      + dot(slopes, moves, tree.starts[count])
-      - dot(slopes, moves, count)
+// What each of the first `count` entries pays is what its children receive.
+proof fn prices_cancel(
+  tree: Tree,
+  slopes: [Int],
+  pulls: [Int],
+  prices: [Int],
+  moves: [Int],
+  count: Int,
+) {
+  require are_slopes(tree, slopes, pulls, prices) and tree.adds_up(moves)
+  require 0 <= count <= tree.size()
+  claim dot(slopes, moves, tree.starts[count])
+    == dot(pulls, moves, tree.starts[count])
+      + dot(prices, moves, tree.starts[count])
+      - dot(prices, moves, count)
 
   if count > 0 {
     parent = count - 1
-    pulls_reach_stores(tree, slopes, pulls, moves, parent)
-    dot_of_siblings(slopes, pulls, moves, slopes[parent], tree.starts[parent], tree.starts[count])
+    (first, end) = (tree.starts[parent], tree.starts[count])
+    prices_cancel(tree, slopes, pulls, prices, moves, parent)
+    dot_of_siblings(slopes, pulls, prices, moves, prices[parent], first, end)
+    prove prices[parent] * moves[first..end].sum() == prices[parent] * moves[parent]
   }
 }
 
@@ -138,14 +166,66 @@ proof fn one_misfit_grows(
     >= move * move + 2 * parts * (pull * move)
 }
 
-// `slope` can't make `move` gain more than `limit` for each tick that it moves.
+// `slope` can't make `move` gain more than `limit` for each tick that it moves, or else more than
+// half of limit^2 in all.
 spec fn gains_little(slope: Int, move: Int, parts: Int, limit: Int) -> Bool {
-  parts * (slope * move) >= -limit * move.abs()
+  parts * (slope * move) >= -limit * move.abs() or 2 * (parts * (slope * move)) >= -square(limit)
 }
 
-proof fn flat_gains_little(slope: Int, figure: Int, rival: Int, parts: Int, tolerance: Int) {
-  require is_flat(slope, figure, tolerance) and rival >= 0 and parts > 0 and tolerance >= 0
+proof fn flat_gains_little(slope: Int, move: Int, parts: Int, tolerance: Int) {
+  require slope.abs() <= tolerance and parts > 0
+  claim gains_little(slope, move, parts, parts * tolerance)
+}
+
+// The rival isn't downhill of `end`, which is the entry's limit.
+proof fn blocked_gains_little(
+  slope: Int,
+  figure: Int,
+  rival: Int,
+  end: Int,
+  parts: Int,
+  tolerance: Int,
+) {
+  require 2 * ((figure - end) * slope) <= tolerance * tolerance and parts > 0
+  require slope > 0 and rival >= parts * end or slope < 0 and rival <= parts * end
   claim gains_little(slope, rival - parts * figure, parts, parts * tolerance)
+
+  prove slope * (rival - parts * end) >= 0
+  prove 2 * (slope * (rival - parts * figure)) >= -parts * (2 * ((figure - end) * slope))
+  prove 2 * (slope * (rival - parts * figure)) >= -parts * (tolerance * tolerance)
+  prove 2 * (parts * (slope * (rival - parts * figure))) >= -square(parts * tolerance)
+}
+
+proof fn rest_gains_little(
+  problem: Problem,
+  entry: Int,
+  slope: Int,
+  figure: Int,
+  rival: Int,
+  parts: Int,
+  tolerance: Int,
+) {
+  require problem.rests(entry, figure, slope, tolerance) and rival >= 0 and parts > 0
+  require limit_of(problem.limits, entry).is_kept_by(rival, parts * problem.unit.value())
+  claim gains_little(slope, rival - parts * figure, parts, parts * tolerance)
+
+  limit = limit_of(problem.limits, entry)
+  if slope.abs() <= tolerance {
+    flat_gains_little(slope, rival - parts * figure, parts, tolerance)
+  } else if slope < 0 and limit.max is some(high) {
+    blocked_gains_little(
+      slope,
+      figure,
+      rival,
+      high.value() * problem.unit.value(),
+      parts,
+      tolerance,
+    )
+  } else if limit.min is some(low) {
+    blocked_gains_little(slope, figure, rival, low.value() * problem.unit.value(), parts, tolerance)
+  } else {
+    blocked_gains_little(slope, figure, rival, 0, parts, tolerance)
+  }
 }
 
 spec fn square(n: Int) -> Int {
@@ -154,9 +234,14 @@ spec fn square(n: Int) -> Int {
   n * n
 }
 
+proof fn term_costs(slope: Int, move: Int, parts: Int, limit: Int) {
+  require gains_little(slope, move, parts, limit) and limit >= 0
+  claim move * move + 2 * parts * (slope * move) + square(limit)
+    >= square(max(move.abs() - limit, 0))
+}
+
 // No entry gains more than limit^2, so `entry`'s loss is only offset by `count` times that.
 proof fn one_move_costs(
-  tree: Tree,
   slopes: [Int],
   moves: [Int],
   parts: Int,
@@ -164,40 +249,33 @@ proof fn one_move_costs(
   entry: Int,
   count: Int,
 ) {
-  require slopes.size == moves.size == tree.size() and 0 <= count <= moves.size
+  require slopes.size == moves.size and 0 <= count <= moves.size
   require limit >= 0 and 0 <= entry < moves.size
-  require every i in 0..moves.size {
-    if tree.is_store(i) { gains_little(slopes[i], moves[i], parts, limit) }
-  }
-
-  claim dot(moves, moves, count)
-      + 2 * parts * store_dot(tree, slopes, moves, count)
-      + count * square(limit)
-    >= if entry < count { square(moves[entry].abs() - limit) } else { 0 }
+  require every i in 0..moves.size { gains_little(slopes[i], moves[i], parts, limit) }
+  claim dot(moves, moves, count) + 2 * parts * dot(slopes, moves, count) + count * square(limit)
+    >= if entry < count { square(max(moves[entry].abs() - limit, 0)) } else { 0 }
 
   if count > 0 {
     last = count - 1
-    one_move_costs(tree, slopes, moves, parts, limit, entry, last)
-    term = if tree.is_store(last) { slopes[last] * moves[last] } else { 0 }
-    prove moves[last] * moves[last] + 2 * parts * term + square(limit)
-      >= square(moves[last].abs() - limit)
+    one_move_costs(slopes, moves, parts, limit, entry, last)
+    term_costs(slopes[last], moves[last], parts, limit)
   }
 }
 
 proof fn root_bound(distance: Int, limit: Int, count: Int) {
-  require limit >= 0 and count >= 1 and square(distance - limit) <= count * square(limit)
+  require limit >= 0 and count >= 1 and square(max(distance - limit, 0)) <= count * square(limit)
   claim distance <= (count + 1) * limit
 }
 
 proof fn rival_is_near(
   problem: Problem,
   figures: [Int],
-  slopes: [Int],
+  prices: [Int],
   tolerance: Int,
   rival: [Int],
   parts: Int,
 ) {
-  require is_settled_within(problem, figures, slopes, tolerance)
+  require is_settled_within(problem, figures, prices, tolerance)
   require problem.is_as_good(rival, parts, figures)
   claim problem.is_near(rival, parts, figures)
 
@@ -205,39 +283,35 @@ proof fn rival_is_near(
   count = tree.size()
   moves = moves_to(rival, parts, figures)
   limit = parts * tolerance
+  slopes = problem.slopes(figures, prices)
   moves_add_up(tree, rival, parts, figures)
-  pulls_reach_stores(tree, slopes, problem.pulls(figures), moves, count)
+  prove are_slopes(tree, slopes, problem.pulls(figures), paid(tree, prices))
+  prices_cancel(tree, slopes, problem.pulls(figures), paid(tree, prices), moves, count)
   misfit_grows(problem, rival, parts, figures, count)
-  prove dot(moves, moves, count) + 2 * parts * store_dot(tree, slopes, moves, count) <= 0
-  prove every i in 0..count {
-    if tree.is_store(i) { gains_little(slopes[i], moves[i], parts, limit) }
-  } by {
-    if tree.is_store(i) {
-      flat_gains_little(slopes[i], figures[i], rival[i], parts, tolerance)
-    }
+  none_is_negative(tree, rival, 0)
+  prove dot(moves, moves, count) + 2 * parts * dot(slopes, moves, count) <= 0
+  prove every i in 0..count { gains_little(slopes[i], moves[i], parts, limit) } by {
+    rest_gains_little(problem, i, slopes[i], figures[i], rival[i], parts, tolerance)
   }
 
   prove every entry in 0..count { moves[entry].abs() <= (count + 1) * limit } by {
-    one_move_costs(tree, slopes, moves, parts, limit, entry, count)
+    one_move_costs(slopes, moves, parts, limit, entry, count)
     root_bound(moves[entry].abs(), limit, count)
   }
 
   prove (count + 1) * limit * 1_000_000_000_000_000_000 <= parts * problem.unit.value()
 }
 
-spec fn is_settled_within(problem: Problem, figures: [Int], slopes: [Int], tolerance: Int) -> Bool {
+spec fn is_settled_within(problem: Problem, figures: [Int], prices: [Int], tolerance: Int) -> Bool {
   tree = problem.tree
   is_allowed(tree, figures)
-    and are_slopes(tree, slopes, problem.pulls(figures))
     and 0 <= tolerance * (tree.size() + 1) * 1_000_000_000_000_000_000 <= problem.unit.value()
     and tolerance >= 0
-    and every i in 0..tree.size() {
-      if tree.is_store(i) { is_flat(slopes[i], figures[i], tolerance) }
-    }
+    and problem.all_rest(figures, prices, tolerance, tree.size())
 }
 
-proof fn settled_is_best(problem: Problem, figures: [Int], slopes: [Int], tolerance: Int) {
-  require is_settled_within(problem, figures, slopes, tolerance)
+proof fn settled_is_best(problem: Problem, figures: [Int], prices: [Int], tolerance: Int) {
+  require is_settled_within(problem, figures, prices, tolerance)
   claim problem.is_best_fit(figures)
   prove every rival: [Int] {
     every parts: Int {
@@ -245,7 +319,7 @@ proof fn settled_is_best(problem: Problem, figures: [Int], slopes: [Int], tolera
     }
   } by {
     if problem.is_as_good(rival, parts, figures) {
-      rival_is_near(problem, figures, slopes, tolerance, rival, parts)
+      rival_is_near(problem, figures, prices, tolerance, rival, parts)
     }
   }
 }

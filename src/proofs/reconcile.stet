@@ -29,14 +29,6 @@ proof fn adds_up_by_name(input: Hierarchy, figures: [Int]) {
   }
 }
 
-proof fn none_is_negative(shape: Tree, figures: [Int], first: Int) {
-  require problem.is_allowed(shape, figures) and 0 <= first <= figures.size
-  claim every entry in first..figures.size { figures[entry] >= 0 }
-  decreases figures.size - first
-
-  if first < figures.size { none_is_negative(shape, figures, first + 1) }
-}
-
 proof fn safe_for_best_fit(posed: Problem, fractional: [Int], whole: [Int]) {
   require posed.is_best_fit(fractional) and whole.size == fractional.size
   require every entry in 0..whole.size {
