@@ -1,5 +1,4 @@
-import ./helpers { integers, tree_of }
-import ./limits { Limit }
+import ./helpers { integers, limits_of, tree_of }
 
 fn in_ticks(units: [Int]) -> List<Integer> {
   integers(units).map(figure => figure.mul(Integer.from_int(10).pow(30)))
@@ -23,12 +22,7 @@ fn settling_prices(problem: Problem, figures: [Integer]) -> List<Int> {
 }
 
 fn limited(entry: Int, low: Int?, high: Int?) -> Problem {
-  limit = Limit {
-    min: low.map(units => Integer.from_int(units)),
-    max: high.map(units => Integer.from_int(units)),
-  }
-
-  Problem { ..two_stores([35, 10, 20]), limits: Map.of_pairs([(entry, limit)]) }
+  Problem { ..two_stores([35, 10, 20]), limits: limits_of([(entry, low, high)]) }
 }
 
 test "the best fit is settled, and others that add up aren't" {
