@@ -227,7 +227,7 @@ fn expect_the_models_table(rows: [Row], seed: u64) {
     cells.push(["n{at}", parent, row.forecast.written(edit rng), row.weight.written(edit rng), "7"])
   }
 
-  var fit = model.exact_fit(nodes)
+  var fit = model.exact_fit(nodes) else panic("there are no limits")
   fit.denominator = fit.denominator.mul(Integer.from_int(10).pow(finest_places))
   finals = model.finals(nodes, fit)
   expected = model.outline(nodes).map(((at, level)) => {

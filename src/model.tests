@@ -1,11 +1,19 @@
 // The figures as SPEC.md, README.md and NOTES.md word them, slowly and in exact fractions. It uses
 // none of the program.
 //
-// For each choice of stores to leave at zero, it solves the normal equations for the others. Of the
-// answers that have no negative store, the best fit has the least weighted squared change.
+// For each choice of stores to leave at zero, and of entries to put at their min or their max, it
+// solves the normal equations for the others. Of the answers that have no negative store and keep
+// every limit, the best fit has the least weighted squared change.
 import big { Integer }
 
-pub data Node { parent: Int?, forecast: Integer, weight: Integer }
+// The limits are on the same scale as the forecast.
+pub data Node {
+  parent: Int?,
+  forecast: Integer,
+  weight: Integer,
+  min: Integer? = none,
+  max: Integer? = none,
+}
 
 // Each node's figure is its numerator over the one denominator.
 pub data Fractions { numerators: List<Integer>, denominator: Integer }
@@ -14,6 +22,10 @@ pub fn is_store(nodes: [Node], at: Int) -> Bool { not nodes.any(node => node.par
 
 fn counts_toward(nodes: [Node], store: Int, at: Int) -> Bool {
   store == at or nodes[store].parent is some(parent) and counts_toward(nodes, parent, at)
+}
+
+fn share(nodes: [Node], store: Int, at: Int) -> Integer {
+  Integer.from_int(Int(counts_toward(nodes, store, at)))
 }
 
 fn sum_over(count: Int, term: fn(Int) -> Integer?) -> Integer {
@@ -25,11 +37,13 @@ fn sum_over(count: Int, term: fn(Int) -> Integer?) -> Integer {
   sum
 }
 
-// Gauss-Jordan elimination without fractions. Each row ends with its right-hand side.
-fn solve_equations(take rows: List<List<Integer>>) -> Fractions {
+// Gauss-Jordan elimination without fractions. Each row ends with its right-hand side. Returns none
+// if one of the equations follows from the earlier ones, or contradicts them.
+fn solve_equations(take rows: List<List<Integer>>) -> Fractions? {
   var previous = Integer.from_int(1)
   for step in 0..rows.size {
     pivot = copy rows[step]
+    if pivot[step].is_zero() { return none }
     for at in 0..rows.size {
       if at == step { continue }
       rows[at] = List.filled_by(pivot.size, column => {
@@ -41,11 +55,14 @@ fn solve_equations(take rows: List<List<Integer>>) -> Fractions {
     previous = pivot[step]
   }
 
-  Fractions { numerators: rows.map(row => row[rows.size]), denominator: previous }
+  numerators = rows.map(row => row[rows.size].mul_int(previous.sign()))
+  Fractions { numerators, denominator: previous.abs() }
 }
 
-fn fit_with(nodes: [Node], free: [Int]) -> Fractions {
-  solved = solve_equations(free.map(store => {
+// `free` has the stores that aren't left at zero. Each of `pinned` is a node and the figure that it
+// has to have, and adds an equation and a Lagrange multiplier.
+fn fit_with(nodes: [Node], free: [Int], pinned: [(Int, Integer)]) -> Fractions? {
+  normal = free.map(store => {
     weights = free.map(other => sum_over(nodes.size, at => {
       is_shared = counts_toward(nodes, store, at) and counts_toward(nodes, other, at)
       if is_shared { nodes[at].weight } else { none }
@@ -55,8 +72,14 @@ fn fit_with(nodes: [Node], free: [Int]) -> Fractions {
       if counts_toward(nodes, store, at) { nodes[at].weight.mul(nodes[at].forecast) } else { none }
     })
 
-    weights + [target]
-  }))
+    weights + pinned.map(((at, _)) => share(nodes, store, at)) + [target]
+  })
+
+  solved = try solve_equations(
+    normal + pinned.map(((at, figure)) => {
+      free.map(store => share(nodes, store, at)) + pinned.map(_ => Integer.from_int(0)) + [figure]
+    })
+  )
 
   numerators = List.filled_by(nodes.size, at => sum_over(free.size, i => {
     if counts_toward(nodes, free[i], at) { solved.numerators[i] } else { none }
@@ -72,23 +95,50 @@ fn cost(nodes: [Node], fit: Fractions) -> Integer {
   })
 }
 
-pub fn exact_fit(nodes: [Node]) -> Fractions {
-  stores = List.filled_by(nodes.size, at => at).filter(at => is_store(nodes, at))
-  var best = fit_with(nodes, [])
-  for choice in 1..1 << stores.size {
-    var free = List<Int>()
-    for bit, store in stores {
-      if ((choice >> bit) & 1) == 1 { free.push(store) }
-    }
+fn is_allowed(nodes: [Node], fit: Fractions) -> Bool {
+  for at, node in nodes {
+    figure = fit.numerators[at]
+    if figure.sign() < 0 { return false }
+    if node.min is some(low) and figure.compare(low.mul(fit.denominator)) < 0 { return false }
+    if node.max is some(high) and figure.compare(high.mul(fit.denominator)) > 0 { return false }
+  }
 
-    fit = fit_with(nodes, free)
-    if fit.numerators.any(numerator => numerator.sign() < 0) { continue }
-    ours = cost(nodes, fit).mul(best.denominator.pow(2))
-    if ours.compare(cost(nodes, best).mul(fit.denominator.pow(2))) < 0 { best = fit }
+  true
+}
+
+// Returns the best of the fits that keep the choices made so far, for the nodes before `at`.
+fn best_from(nodes: [Node], at: Int, free: [Int], pinned: [(Int, Integer)]) -> Fractions? {
+  some(node) = nodes.get(at) else {
+    fit = try fit_with(nodes, free, pinned)
+    return if is_allowed(nodes, fit) { fit } else { none }
+  }
+
+  with_it: List<Int> = if is_store(nodes, at) { free + [at] } else { free }
+  var fits: List<Fractions?> = [best_from(nodes, at + 1, with_it, pinned)]
+  if is_store(nodes, at) and node.min is none { fits.push(best_from(nodes, at + 1, free, pinned)) }
+  if node.min is some(low) {
+    fits.push(best_from(nodes, at + 1, with_it, pinned + [(at, low)]))
+  }
+
+  if node.max is some(high) {
+    fits.push(best_from(nodes, at + 1, with_it, pinned + [(at, high)]))
+  }
+
+  var best: Fractions? = none
+  for fit in fits.filter_map(found => found) {
+    is_worse = best is some(other)
+      and cost(nodes, fit)
+          .mul(other.denominator.pow(2))
+          .compare(cost(nodes, other).mul(fit.denominator.pow(2)))
+        >= 0
+    if not is_worse { best = fit }
   }
 
   best
 }
+
+// Returns none if no figures could keep the limits.
+pub fn exact_fit(nodes: [Node]) -> Fractions? { best_from(nodes, 0, [], []) }
 
 // Returns `numerator / denominator` in units of 10^-places. A half goes up.
 fn to_places(numerator: Integer, denominator: Integer, places: Size) -> Integer {

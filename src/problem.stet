@@ -1,6 +1,6 @@
 // The least-squares problem, what its best fit is, and a check that recognizes it.
 import big { Integer }
-import ./limits { Limits, keeps_limits, limit_of }
+import ./limits { Limits, are_in_order, keeps_limits, limit_of }
 import ./tree { Tree, values }
 
 part proofs/problem
@@ -72,6 +72,20 @@ pub fn Problem.lowest(self, entry: Int) -> Integer {
 
 // Returns an entry's max in ticks, if it has one.
 pub fn Problem.highest(self, entry: Int) -> Integer? { limit_of(@limits, entry).max?.mul(@unit) }
+
+// Checks that no figure is below zero, or outside its limits.
+pub fn Problem.is_within_limits(self, figures: [Integer]) -> Bool {
+  claim if result {
+    keeps_limits(@limits, values(figures), @unit.value())
+      and every figure in figures { figure.value() >= 0 }
+  }
+
+  figures.all(figure => figure.sign() >= 0) and @limits.all((entry, _) => {
+    figures.get(entry) is some(figure)
+      and are_in_order(@lowest(entry), figure)
+      and are_in_order(figure, @highest(entry))
+  })
+}
 
 // Checks that the entry has all but nothing to gain by moving: its slope is all but flat, or else
 // it's all but at the limit that lies downhill.

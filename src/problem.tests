@@ -55,3 +55,15 @@ test "a few ticks of error are accepted, but 10^-17 of a unit isn't" {
   problem.tree.add_up(edit figures)
   expect problem.is_settled(figures, in_ticks([2, 0, 0])) == is_accepted
 }
+
+test "a figure that's a tick below zero or past a limit isn't within the limits" {
+  problem = limited(1, 9, 12)
+  for units in 0..15 {
+    expect problem.is_within_limits(in_ticks([units, units, 0])) == (9 <= units <= 12)
+  }
+
+  (entry, units, error) = each((1, 9, -1), (1, 12, 1), (2, 9, -1))
+  var figures = in_ticks([units, units, 0])
+  figures[entry] = figures[entry].add_int(error)
+  expect not problem.is_within_limits(figures)
+}

@@ -1,15 +1,39 @@
 import random
-import ./helpers { ChildCount, integers, tree_of }
+import ./helpers { ChildCount, integers, limits_of, tree_of }
+import ./limits { limit_of }
 import ./model
 import ./tree { Tree }
 
-fn problem_of(shape: Tree, forecasts: [Int], weights: [Integer]) -> Problem {
-  unit = Integer.from_int(10).pow(places_needed(weights))
-  Problem { tree: shape, unit, forecasts: forecasts.map(units => unit.mul_int(units)), weights }
+fn problem_of(
+  shape: Tree,
+  forecasts: [Int],
+  weights: [Integer],
+  ends: [(Int, Int?, Int?)] = [],
+) -> Problem {
+  given = limits_of(ends)
+  places = if ends.is_empty() {
+    places_needed(weights)
+  } else {
+    places_needed_for_limits(weights, ceiling_of(integers(forecasts), Integer.from_int(1), given))
+  }
+
+  unit = Integer.from_int(10).pow(places)
+  Problem {
+    tree: shape,
+    unit,
+    forecasts: forecasts.map(units => unit.mul_int(units)),
+    weights,
+    limits: given,
+  }
 }
 
-fn fit_in_hundredths(counts: [ChildCount], forecasts: [Int], weights: [Int]) -> List<Integer> {
-  posed = problem_of(tree_of(counts), forecasts, integers(weights))
+fn fit_in_hundredths(
+  counts: [ChildCount],
+  forecasts: [Int],
+  weights: [Int],
+  ends: [(Int, Int?, Int?)] = [],
+) -> List<Integer> {
+  posed = problem_of(tree_of(counts), forecasts, integers(weights), ends)
   best_fit(posed).map(figure => divide(figure.mul_int(100), posed.unit))
 }
 
@@ -36,6 +60,19 @@ test "every store can end at zero" {
   expect fit_in_hundredths([], [-5], [1]) == integers([0])
 }
 
+test "an entry that meets a limit moves those above it, beside it and below it" {
+  // The company has a store, and a region of two.
+  (forecasts, weights) = ([40, 10, 30, 10, 20], [1, 1, 1, 1, 1])
+  expect fit_in_hundredths([2, 0, 2], forecasts, weights, [(2, none, 20)])
+    == integers([3500, 1500, 2000, 500, 1500])
+}
+
+test "a limit can lift a store off zero" {
+  expect fit_in_hundredths([2], [20, 1, 60], [1, 1, 1]) == integers([4000, 0, 4000])
+  expect fit_in_hundredths([2], [20, 1, 60], [1, 1, 1], [(2, none, 5)])
+    == integers([1300, 800, 500])
+}
+
 type Power = Int where 0 <= it <= 40
 type FewCounts = List<ChildCount> where it.size <= 6 and it.sum() <= 8
 
@@ -55,20 +92,59 @@ fn random_problem(
   (forecasts, weights)
 }
 
-test "is within 10^-18 of the exact model" (counts: FewCounts, seed: u64, spread: Power) {
-  shape = tree_of(counts)
+// Returns limits that some whole figures keep. Many are at those figures or next to them, so that a
+// parent's limit is often just what its children need or allow.
+fn random_limits(shape: Tree, seed: u64, largest: Int) -> List<(Int, Int?, Int?)> {
+  var rng = random.new(~seed)
+  var kept = List.filled_by(shape.size(), _ => max(rng.below(largest) - largest / 5, 0))
+  for entry in reverse 0..shape.size() {
+    if not shape.is_store(entry) {
+      kept[entry] = kept[shape.first_child(entry)..shape.children_end(entry)].sum()
+    }
+  }
+
+  (rarity, width) = (1 + rng.below(3), [1, 2, largest][rng.below(3)])
+  List.filled_by(shape.size(), entry => {
+    (low, high) = (max(kept[entry] - rng.below(width), 0), kept[entry] + rng.below(width))
+    (
+      entry,
+      if rng.below(2 * rarity) <= 1 { some(low) } else { none },
+      if rng.below(2 * rarity) <= 1 { some(high) } else { none },
+    )
+  })
+}
+
+fn expect_the_models_fit(shape: Tree, seed: u64, spread: Power, ends: [(Int, Int?, Int?)]) {
   (forecasts, weights) = random_problem(shape, seed, spread, largest: 50)
+  posed = problem_of(shape, forecasts, weights, ends)
   exact = model.exact_fit(List.filled_by(shape.size(), at => model.Node {
     parent: shape.starts[1..].find_where(end => 0 < at < end),
     forecast: Integer.from_int(forecasts[at]),
     weight: weights[at],
-  }))
+    min: limit_of(posed.limits, at).min,
+    max: limit_of(posed.limits, at).max,
+  })) else panic("some figures keep the limits")
 
-  posed = problem_of(shape, forecasts, weights)
   for at, figure in best_fit(posed) {
     error = figure.mul(exact.denominator).sub(exact.numerators[at].mul(posed.unit)).abs()
     expect error.mul_int(10.pow(18)).compare(posed.unit.mul(exact.denominator)) <= 0
   }
+}
+
+test "is within 10^-18 of the exact model" (counts: FewCounts, seed: u64, spread: Power) {
+  expect_the_models_fit(tree_of(counts), seed, spread, [])
+}
+
+// The model tries up to three choices for each entry.
+type FewerCounts = List<ChildCount> where it.size <= 5 and it.sum() <= 5
+
+test "is within 10^-18 of the exact model, with limits" (
+  counts: FewerCounts,
+  seed: u64,
+  spread: Power,
+) {
+  shape = tree_of(counts)
+  expect_the_models_fit(shape, seed, spread, random_limits(shape, seed, largest: 30))
 }
 
 test "larger trees pass the check too" (counts: List<ChildCount>, seed: u64, spread: Power) {
@@ -77,4 +153,17 @@ test "larger trees pass the check too" (counts: List<ChildCount>, seed: u64, spr
   posed = problem_of(shape, forecasts, weights)
   fit = fit_without_limits(posed)
   expect posed.is_settled(fit.figures, fit.prices)
+}
+
+test "larger trees pass the checks with limits too" (
+  counts: List<ChildCount>,
+  seed: u64,
+  spread: Power,
+) {
+  shape = tree_of([4, 3, 2] + counts)
+  (forecasts, weights) = random_problem(shape, seed, spread, largest: 10.pow(1 + Int(seed % 18)))
+  ends = random_limits(shape, seed, largest: 10.pow(1 + Int(seed / 18 % 12)))
+  posed = problem_of(shape, forecasts, weights, ends)
+  fit = fit_within_limits(posed)
+  expect posed.is_within_limits(fit.figures) and posed.is_settled(fit.figures, fit.prices)
 }
