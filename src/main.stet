@@ -1,10 +1,12 @@
-// reconcile FILE
+// reconcile FILE [--limits LIMITS]
 //
 // Reads a hierarchy of forecasts, and prints them beside figures that add up.
 import cli
 import io
 import system
 import ./hierarchy
+import ./limit_rows
+import ./mistakes { Malformed }
 import ./reconcile
 import ./report
 import ./sheet
@@ -13,13 +15,22 @@ import ./sheet
 // units and with no store below zero.
 data Options {
   file: cli.FileOrDash,  // CSV with the columns name, parent, forecast and weight, or - for stdin
+  limits: cli.FileOrDash?,  // CSV with the columns name, min and max
 }
+  where not (file.file() is none and limits is some(given) and given.file() is none),
+    "FILE and LIMITS can't both be -"
 
-Options is cli.Cli { file as "FILE" }
+Options is cli.Cli { file as "FILE", limits as "--limits LIMITS" }
 
-fn reconciled_table(bytes: [u8]) -> Text uses nothing {
+fn reconciled_table(bytes: [u8], limit_bytes: [u8]? = none) -> Text uses nothing {
   input = hierarchy.link(sheet.read_entries(bytes))
-  report.table_of(input, reconcile.reconcile(input))
+  some(limits_file) =
+    limit_bytes else return report.table_of(input, none, reconcile.reconcile(input))
+  limits = limit_rows.link(input, sheet.read_limits(limits_file)) catch malformed {
+    fail Malformed { ..malformed, is_in_limits: true }
+  }
+
+  report.table_of(input, limits, reconcile.reconcile(input, limits))
 }
 
 // Prints the message on standard error, with any control characters escaped, and returns the code.
@@ -27,18 +38,19 @@ fn report_error(exit_code: u8, message: Str) -> u8 {
   io.report(exit_code, "reconcile: {system.unquoted_line(message)}")
 }
 
-// Prints the table, or else the file's mistakes, and returns the exit code.
-fn print_reconciled(bytes: [u8]) -> u8 {
-  claim if reconciled_table(bytes) returns output {
+// Prints the table, or else a file's mistakes, and returns the exit code.
+fn print_reconciled(bytes: [u8], limit_bytes: [u8]?) -> u8 {
+  claim if reconciled_table(bytes, limit_bytes) returns output {
     result == 3 or result == 0 and io.printed() == output
   }
 
   // A malformed file gets no figures at all.
-  claim if not reconciled_table(bytes) returns _ { result == 1 and io.printed() == "" }
+  claim if not reconciled_table(bytes, limit_bytes) returns _ { result == 1 and io.printed() == "" }
 
-  output = reconciled_table(bytes) catch malformed {
+  output = reconciled_table(bytes, limit_bytes) catch malformed {
+    prefix = if malformed.is_in_limits { "limits " } else { "" }
     for (line, mistake) in malformed.mistakes {
-      _ = report_error(1, "line {line}: {mistake.message()}")
+      _ = report_error(1, "{prefix}line {line}: {mistake.message()}")
     }
 
     return 1
@@ -51,11 +63,13 @@ fn print_reconciled(bytes: [u8]) -> u8 {
   0
 }
 
-fn main() -> u8 {
-  options = cli.read<Options>("reconcile") catch e { return cli.report(e) }
-  bytes = io.reader_or_stdin(options.file.path()).read_all() catch e {
-    return report_error(2, "{e}")
-  }
+fn contents_of(file: cli.FileOrDash) -> List<u8> { io.reader_or_stdin(file.path()).read_all() }
 
-  print_reconciled(bytes)
+fn main() -> u8 {
+  // If `--limits` could be repeated, all but the last file would be ignored.
+  options = cli.read<Options>("reconcile", reject_repeats: true) catch e { return cli.report(e) }
+  bytes = contents_of(options.file) catch e { return report_error(2, "{e}") }
+  some(limits) = options.limits else return print_reconciled(bytes, none)
+  limit_bytes = contents_of(limits) catch e { return report_error(2, "{e}") }
+  print_reconciled(bytes, limit_bytes)
 }

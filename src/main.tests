@@ -138,6 +138,159 @@ test "notes that can't hide a row are read, and so are names that differ in case
   })
 }
 
+const company = """
+  name,parent,forecast,weight
+  Company,,1000,5
+  North,Company,640,2
+  Leeds,North,410,1
+  York,North,265.5,1
+  South,Company,430,2
+  Bath,South,310,3
+  Exeter,South,190,1
+  Truro,South,12,0.5
+
+  """
+
+fn run_with_limits(limits_file: Str) -> CommandResult {
+  write_file("f.csv", company)
+  write_file("l.csv", limits_file)
+  run_command("f.csv --limits l.csv")
+}
+
+test "limits move the other figures, and the table shows which are met" with scenarios {
+  stdout = """
+    name        weight  original  fractional  final   min   max     at
+    Company          5      1000   1000.0000   1000  1000  1000  fixed
+      North          2       640    591.8261    592     -     -      -
+        Leeds        1       410    350.0000    350     -   350    max
+        York         1     265.5    241.8261    242     -     -      -
+      South          2       430    408.1739    408     -     -      -
+        Bath         3       310    284.5435    284     -     -      -
+        Exeter       1       190    113.6304    114     -     -      -
+        Truro      0.5        12     10.0000     10    10     -    min
+
+    """
+  with_tool(() => {
+    expect run_with_limits("name,min,max\nCompany,1000,1000\nLeeds,,350\nTruro,10,\n")
+      == CommandResult { stdout }
+  })
+}
+
+test "the limits may be untidy, and come first and from standard input" with scenarios {
+  stdout = """
+    name        weight  original  fractional  final   min   max     at
+    Company          5      1000   1000.0000   1000  1000  1000  fixed
+      North          2       640    500.0000    500     -   500    max
+        Leeds        1       410    322.2500    322     -     -      -
+        York         1     265.5    177.7500    178     -     -      -
+      South          2       430    500.0000    500     -     -      -
+        Bath         3       310    308.8000    309   200   400      -
+        Exeter       1       190    186.4000    186     -     -      -
+        Truro      0.5        12      4.8000      5     -     -      -
+
+    """
+  with_tool(() => {
+    write_file("f.csv", company)
+    input = "Max,Name,why,MIN\r\n500.0,North,\"depot, full\",\r\n\r\n"
+      + " 1e3 ,Company,signed off,1000\r\n400,Bath,,200\r\n,York,,\r\n"
+    expect run_command("--limits - f.csv", input: input) == CommandResult { stdout }
+  })
+}
+
+test "the forecasts may come from standard input, and a shut store lifts another" with scenarios {
+  stdout = """
+    name        weight  original  fractional  final  min  max     at
+    Company          5      1000   1020.0000   1020    -    -      -
+      North          2       640    700.0000    700  700    -    min
+        Leeds        1       410    400.0000    400    -  400    max
+        York         1     265.5    300.0000    300    -    -      -
+      South          2       430    320.0000    320    -  320    max
+        Bath         3       310    309.7143    310    -    -      -
+        Exeter       1       190      0.0000      0    0    0  fixed
+        Truro      0.5        12     10.2857     10    -    -      -
+
+    """
+  with_tool(() => {
+    write_file("l.csv", "name,min,max\nNorth,700,\nLeeds,,400\nExeter,0,0\nSouth,,320\n")
+    expect run_command("- --limits l.csv", input: company) == CommandResult { stdout }
+  })
+}
+
+test "one sheet can be both files, and `at` goes by the final figure" with scenarios {
+  stdout = """
+    name  weight  original  fractional  final  min  max     at
+    All        1        12     10.0000     10   10   10  fixed
+      A        1         4      3.0000      3    -    3    max
+      B        1         4      3.5000      4    -    4    max
+      C        1         4      3.5000      3    3    -    min
+
+    """
+  with_tool(() => {
+    write_file(
+      "s.csv",
+      "name,parent,forecast,weight,min,max\nAll,,12,1,10,10\nA,All,4,1,,3\nB,All,4,1,,4\nC,All,4,1,3,\n",
+    )
+    expect run_command("s.csv --limits s.csv") == CommandResult { stdout }
+  })
+}
+
+test "a header alone adds the columns and changes no figure" with scenarios {
+  stdout = """
+    name            weight  original  fractional  final  min  max  at
+    All                  1         0     15.5000     16    -    -   -
+      Kiosk              1         1      0.0000      0    -    -   -
+      Leeds, North     1.0        31     15.5000     16    -    -   -
+
+    """
+  with_tool(() => {
+    expect run_command("in --limits -", input: "name,min,max") == CommandResult { stdout }
+  })
+}
+
+test "malformed or clashing limits get their reasons and no figures" with scenarios {
+  (rows, messages) = each(
+    (
+      "Company,,900\nLeeds,300,\nYork,220,\nNorth,500,\nSouth,400,\nBath,100,\n",
+      "2: \"Company\" has a max of 900, but the entries below it need at least 920",
+    ),
+    (
+      "Company,,10\nSouth,700,\nBath,,400\nExeter,,250\nTruro,0,0\nNorth,,500\nLeeds,300,\nYork,220,\n",
+      "3: \"South\" has a min of 700, but the entries below it allow at most 650\n"
+        + "7: \"North\" has a max of 500, but the entries below it need at least 520",
+    ),
+    ("Hull,5,\nLeeds,,350.5\n", "3: the max 350.5 isn't a whole number, zero or more"),
+    ("York,100,\nleeds,,350\n", "3: the forecast file has no entry \"leeds\""),
+    ("York,5,4\n,1,2\n", "2: the min 5 is above the max 4\n3: the name is empty"),
+    ("North,,1\nYork,2,\nYork,2,\n", "4: the name \"York\" is already used on line 3"),
+  )
+  stderr = messages.lines().map(message => "reconcile: limits line {message}\n").join("")
+  with_tool(() => {
+    expect run_with_limits("name,min,max\n{rows}") == CommandResult { exit_code: 1, stderr }
+  })
+}
+
+test "the forecast file's mistakes keep the limits' from being reported" with scenarios {
+  stderr = "reconcile: line 2: the parents go in a circle: a -> a\n"
+  with_tool(() => {
+    write_file("l.csv", "name\n")
+    expect run_command("- --limits l.csv", input: "{header}a,a,1,1")
+      == CommandResult { exit_code: 1, stderr }
+  })
+}
+
+test "limits that can't be read, or are given wrongly, exit with 2" with scenarios {
+  with_tool(() => {
+    expect run_command("- --limits x", input: "malformed")
+      == CommandResult { exit_code: 2, stderr: "reconcile: \"x\": no such file or folder\n" }
+
+    write_file("l.csv", "name,min,max\n")
+    arguments =
+      each("- --limits -", "in --limits", "--limits l.csv", "in --limits l.csv --limits l.csv")
+    ended = run_command(arguments, input: sample)
+    expect ended.exit_code == 2 and ended.stdout == ""
+  })
+}
+
 test "a missing file or argument exits with 2" with scenarios {
   with_tool(() => {
     expect run_command("x")

@@ -23,7 +23,7 @@ pub type Mistake =
   | min_too_high(name: Text, min: Integer, allowed: Integer)
 
 // The failure for a file that can't be reconciled. Each mistake comes with its line.
-pub data Malformed { mistakes: List<(Size, Mistake)> }
+pub data Malformed { mistakes: List<(Size, Mistake)>, is_in_limits: Bool = false }
 
 pub fn Mistake.message(self) -> Text {
   match self {

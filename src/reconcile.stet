@@ -1,6 +1,7 @@
 // From a hierarchy's forecasts to its fractional and final figures.
 import big { Integer }
 import ./hierarchy { Hierarchy }
+import ./limits { Limits, keeps_limits }
 import ./number { Number, ten_to }
 import ./problem { Problem, none_is_negative }
 import ./rounding { is_rounding, is_safe_rounding, round_to_units }
@@ -50,19 +51,34 @@ spec fn rounds_best_fit(posed: Problem, fractional: [Int], whole: [Int]) -> Bool
   }
 }
 
-// The figures are the best fit of `posed`, which is the hierarchy's own problem.
-spec fn is_best_fit_of(posed: Problem, input: Hierarchy, outcomes: [Outcome]) -> Bool {
+// The figures are the best fit of `posed`, which is the hierarchy's own problem, with its limits.
+spec fn is_best_fit_of(
+  posed: Problem,
+  input: Hierarchy,
+  limits: Limits,
+  outcomes: [Outcome],
+) -> Bool {
   (any weight_places: Size { stands_for(posed, input, weight_places) })
+    and identical(posed.limits, limits)
     and outcomes.all(outcome => ten_to(outcome.fractional.places) == posed.unit.value())
     and posed.is_best_fit(ticks_of(outcomes))
     and rounds_best_fit(posed, ticks_of(outcomes), wholes_of(outcomes))
 }
 
-// Rules 1 to 4 of NOTES.md, in terms of the entries' own names and numbers.
-pub spec fn is_reconciled(input: Hierarchy, outcomes: [Outcome]) -> Bool {
+spec fn are_within(limits: Limits, outcomes: [Outcome]) -> Bool {
+  every entry, limit in limits {
+    outcomes.get(entry) is some(outcome)
+      and limit.is_kept_by(outcome.fractional.digits.value(), ten_to(outcome.fractional.places))
+      and limit.is_kept_by(outcome.whole.value(), 1)
+  }
+}
+
+// Rules 1 to 4 and 8 of NOTES.md, in terms of the entries' own names and numbers.
+pub spec fn is_reconciled(input: Hierarchy, limits: Limits, outcomes: [Outcome]) -> Bool {
   adds_up(input.entries, wholes_of(outcomes))
     and adds_up(input.entries, ticks_of(outcomes))
-    and (any posed: Problem { is_best_fit_of(posed, input, outcomes) })
+    and are_within(limits, outcomes)
+    and (any posed: Problem { is_best_fit_of(posed, input, limits, outcomes) })
     and every outcome in outcomes {
       ticks = outcome.fractional.digits.value()
       whole = outcome.whole.value()
@@ -80,6 +96,10 @@ fn solve(posed: Problem) -> Figures {
       result.fractional[entry].value() >= 0 and result.whole[entry].value() >= 0
     }
   }
+
+  // No figure is outside its limits.
+  claim keeps_limits(posed.limits, values(result.fractional), posed.unit.value())
+  claim keeps_limits(posed.limits, values(result.whole), 1)
 
   claim posed.is_best_fit(values(result.fractional))
   claim rounds_best_fit(posed, values(result.fractional), values(result.whole))
@@ -102,9 +122,15 @@ spec fn stands_for(posed: Problem, input: Hierarchy, weight_places: Int) -> Bool
   }
 }
 
+fn solver_places(input: Hierarchy, limits: Limits, weights: [Integer]) -> Size {
+  if limits.is_empty() { return solver.places_needed(weights) }
+  sizes = input.entries.map(entry => entry.forecast.rounded(0).digits.abs().add_int(1))
+  solver.places_needed_for_limits(weights, solver.ceiling_of(sizes, Integer.from_int(1), limits))
+}
+
 // Returns the hierarchy's problem in whole numbers, and how many decimal places a tick has.
-fn pose(input: Hierarchy) -> (Problem, Size) {
-  claim result.0.unit.value() == ten_to(result.1)
+fn pose(input: Hierarchy, limits: Limits) -> (Problem, Size) {
+  claim result.0.unit.value() == ten_to(result.1) and identical(result.0.limits, limits)
   claim any weight_places: Size { stands_for(result.0, input, weight_places) }
 
   var weight_places = 0, forecast_places = 0
@@ -114,23 +140,24 @@ fn pose(input: Hierarchy) -> (Problem, Size) {
   }
 
   weights = input.entries.map(entry => entry.weight.scaled(weight_places))
-  places = max(forecast_places, solver.places_needed(weights))
+  places = max(forecast_places, solver_places(input, limits, weights))
   posed = Problem {
     tree: input.tree,
     unit: number.power_of_ten(places),
     forecasts: input.entries.map(entry => entry.forecast.scaled(places)),
     weights,
+    limits,
   }
 
   prove stands_for(posed, input, weight_places)
   (posed, places)
 }
 
-// Returns an outcome for each entry, in the same order.
-pub fn reconcile(input: Hierarchy) -> List<Outcome> {
-  claim is_reconciled(input, result)
+// Returns an outcome for each entry, in the same order. The limits mustn't clash.
+pub fn reconcile(input: Hierarchy, limits: Limits = Limits()) -> List<Outcome> {
+  claim is_reconciled(input, limits, result)
 
-  (posed, places) = pose(input)
+  (posed, places) = pose(input, limits)
   figures = solve(posed)
   outcomes = List.filled_by(input.entries.size, at => Outcome {
     fractional: Number { digits: figures.fractional[at], places },

@@ -2,6 +2,7 @@
 import big { Integer }
 import unicode
 import ./hierarchy { Hierarchy }
+import ./limits { Limit, Limits, limit_of }
 import ./number { Number, power_of_ten, ten_to }
 import ./outline { Place, is_outline, outline_of }
 import ./reconcile { Outcome, is_reconciled }
@@ -38,28 +39,55 @@ spec fn is_indented(cell: [u8], name: [u8], level: Int) -> Bool {
   cell == repeated_byte(' ', 32) + "[" + signed_decimal(level) + "] " + name
 }
 
-spec fn is_row_of(row: [Text], entry: Entry, outcome: Outcome, level: Int) -> Bool {
-  row.size == 5
+spec fn is_end_shown(cell: [u8], end: Integer?) -> Bool {
+  if end is some(units) { cell == signed_decimal(units.value()) } else { cell == "-" }
+}
+
+spec fn is_limit_shown(cells: [Text], limit: Limit, whole: Integer) -> Bool {
+  (is_at_min, is_at_max) = (limit.min == whole, limit.max == whole)
+  cells.size == 3
+    and is_end_shown(cells[0], limit.min)
+    and is_end_shown(cells[1], limit.max)
+    and (cells[2] == "fixed") == (is_at_min and is_at_max)
+    and (cells[2] == "min") == (is_at_min and not is_at_max)
+    and (cells[2] == "max") == (is_at_max and not is_at_min)
+    and (cells[2] == "-") == (not is_at_min and not is_at_max)
+}
+
+// `limit` is none if there's no limits file.
+spec fn is_row_of(row: [Text], entry: Entry, limit: Limit?, outcome: Outcome, level: Int) -> Bool {
+  row.size == (if limit is none { 5 } else { 8 })
     and is_indented(row[0], entry.name, level)
     and entry.weight.is_written_as(row[1])
     and entry.forecast.is_written_as(row[2])
     and (any shown: Number { is_shown_as(outcome, shown) and shown.is_written_as(row[3]) })
     and row[4] == signed_decimal(outcome.whole.value())
+    and if limit is some(given) { is_limit_shown(row[5..], given, outcome.whole) }
 }
 
-// Below the header, each place has a row with its own entry's name, numbers and figures.
+spec fn is_header(row: [Text], has_limits: Bool) -> Bool {
+  if not has_limits {
+    return row == ["name", "weight", "original", "fractional", "final"]
+  }
+
+  row == ["name", "weight", "original", "fractional", "final", "min", "max", "at"]
+}
+
+// Below the header, each place has a row with its own entry's name, numbers, figures and limits.
 spec fn is_table_of(
   rows: [List<Text>],
   input: Hierarchy,
+  limits: Limits?,
   outcomes: [Outcome],
   places: [Place],
 ) -> Bool {
   is_outline(input.tree, places)
     and outcomes.size == input.entries.size
     and rows.size == places.size + 1
-    and rows[0] == ["name", "weight", "original", "fractional", "final"]
+    and is_header(rows[0], limits is not none)
     and every at, place in places {
-      is_row_of(rows[at + 1], input.entries[place.entry], outcomes[place.entry], place.level)
+      limit = if limits is some(given) { some(limit_of(given, place.entry)) } else { none }
+      is_row_of(rows[at + 1], input.entries[place.entry], limit, outcomes[place.entry], place.level)
     }
 }
 
@@ -94,41 +122,64 @@ fn indented(name: Str, level: Int) -> Text {
   if level <= max_indent_levels { "{indent}{name}" } else { "{indent}[{level}] {name}" }
 }
 
-fn row_of(entry: Entry, outcome: Outcome, level: Int) -> List<Text> {
-  claim is_row_of(result, entry, outcome, level)
+table limit_met(is_at_min: Bool, is_at_max: Bool) -> Str {
+  true  | true  => "fixed"
+  true  | false => "min"
+  false | true  => "max"
+  false | false => "-"
+}
+
+fn limit_cells(limit: Limit, whole: Integer) -> List<Text> {
+  claim is_limit_shown(result, limit, whole)
 
   [
+    limit.min?.decimal() else "-",
+    limit.max?.decimal() else "-",
+    limit_met(limit.min == whole, limit.max == whole),
+  ]
+}
+
+fn row_of(entry: Entry, limit: Limit?, outcome: Outcome, level: Int) -> List<Text> {
+  claim is_row_of(result, entry, limit, outcome, level)
+
+  var row: List<Text> = [
     indented(entry.name, level),
     entry.weight.decimal(),
     entry.forecast.decimal(),
     shown_fractional(outcome).decimal(),
     outcome.whole.decimal(),
   ]
+  if limit is some(given) { row.append(limit_cells(given, outcome.whole)) }
+  row
 }
 
-fn rows_of(input: Hierarchy, outcomes: [Outcome]) -> List<List<Text>> {
+fn rows_of(input: Hierarchy, limits: Limits?, outcomes: [Outcome]) -> List<List<Text>> {
   proved require outcomes.size == input.entries.size
-  claim is_table_of(result, input, outcomes, outline_of(input.tree))
+  claim is_table_of(result, input, limits, outcomes, outline_of(input.tree))
 
   var rows: List<List<Text>> = [["name", "weight", "original", "fractional", "final"]]
+  if limits is not none { rows[0].append(["min", "max", "at"]) }
+
   places = outline_of(input.tree)
   for at, place in places {
-    invariant rows.size == at + 1
-      and rows[0] == ["name", "weight", "original", "fractional", "final"]
+    invariant rows.size == at + 1 and is_header(rows[0], limits is not none)
 
-    rows.push(row_of(input.entries[place.entry], outcomes[place.entry], place.level))
+    limit = if limits is some(given) { some(limit_of(given, place.entry)) } else { none }
+    rows.push(row_of(input.entries[place.entry], limit, outcomes[place.entry], place.level))
   }
 
   rows
 }
 
-// Each entry is followed by its children, indented and in the file's order.
-pub fn table_of(input: Hierarchy, outcomes: [Outcome]) -> Text {
+// Each entry is followed by its children, indented and in the file's order. `limits` is none if
+// there's no limits file, and then the table has no columns for them.
+pub fn table_of(input: Hierarchy, limits: Limits?, outcomes: [Outcome]) -> Text {
   // Figures that break a rule, or that are another hierarchy's, can't be printed.
-  proved require is_reconciled(input, outcomes)
+  proved require is_reconciled(input, limits else Limits(), outcomes)
   claim any unicode.format_table(rows, _) returned text {
-    result == text and is_table_of(rows, input, outcomes, outline_of(input.tree))
+    result == text and is_table_of(rows, input, limits, outcomes, outline_of(input.tree))
   }
 
-  unicode.format_table(rows_of(input, outcomes), [:left, :right, :right, :right, :right])
+  alignments: List<unicode.Align> = [:left, :right, :right, :right, :right, :right, :right, :right]
+  unicode.format_table(rows_of(input, limits, outcomes), alignments)
 }

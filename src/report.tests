@@ -2,7 +2,7 @@ import ./sheet
 
 fn table_for(rows: Str) -> List<Text> {
   input = hierarchy.link(sheet.read_entries("name,parent,forecast,weight\n{rows}"))
-  table_of(input, reconcile.reconcile(input)).lines().map(line => "{line}")
+  table_of(input, none, reconcile.reconcile(input)).lines().map(line => "{line}")
 }
 
 fn shown(fractional: Str, whole: Int) -> Text {
