@@ -1,6 +1,6 @@
 // Gives each row of a limits file to the entry that it names, and refuses limits that clash.
 import ./hierarchy { Hierarchy }
-import ./limits { Limits, keeps_limits, range_below, ranges_of }
+import ./limits { Limits, is_possible, range_below, ranges_of }
 import ./mistakes { Malformed, Mistake }
 import ./problem { is_allowed }
 import ./sheet { Entry, LimitRow }
@@ -32,13 +32,37 @@ spec fn keeps_rows(entries: [Entry], rows: [LimitRow], figures: [Int], parts: In
   }
 }
 
+// `named` has the numbers of the first rows' entries, which are all different.
+spec fn are_named(named: [Int], entries: [Entry], rows: [LimitRow]) -> Bool {
+  named.size <= rows.size and every at in 0..named.size {
+    0 <= named[at] < entries.size
+      and entries[named[at]].name == rows[at].name
+      and every earlier in 0..at { named[earlier] != named[at] }
+  }
+}
+
 // Returns the number of each row's entry. Each name has to be an entry's, and may appear once.
 fn find_entries(entries: [Entry], rows: [LimitRow]) -> List<Int> {
+  claim if succeeds {
+    result.size == rows.size and are_named(result, entries, rows)
+  }
+
+  claim if have_good_names(entries, rows) { succeeds }
+
   var numbers = Map<Text, Int>()
-  for at, entry in entries { numbers[entry.name] = at }
+  for at, entry in entries {
+    invariant every name, done in numbers { 0 <= done < at and entries[done].name == name }
+    invariant every done in 0..at { numbers.has(entries[done].name) }
+
+    numbers[entry.name] = at
+  }
 
   var named = List<Int>(), found = List<(Size, Mistake)>(), lines = Map<Int, Size>()
-  for row in rows {
+  for at, row in rows {
+    invariant if found.is_empty() { named.size == at and are_named(named, entries, rows) }
+    invariant every entry: Int { lines.has(entry) == named.has(entry) }
+    invariant if have_good_names(entries, rows) { found.is_empty() }
+
     if numbers.get(row.name) is some(entry) {
       if lines.get(entry) is some(first) {
         found.push((row.line, :repeated_name(row.name, first)))
@@ -64,6 +88,12 @@ fn find_clashes(
   rows: [LimitRow],
   named: [Int],
 ) -> List<(Size, Mistake)> {
+  claim every figures: [Int] {
+    every parts: Int {
+      if is_possible(tree, limits, figures, parts) { result.is_empty() }
+    }
+  }
+
   ranges = ranges_of(tree, limits)
   var has_clash_below = List.filled(tree.size(), false)
   for entry in reverse 0..tree.size() {
@@ -74,6 +104,8 @@ fn find_clashes(
 
   var found = List<(Size, Mistake)>()
   for at, row in rows {
+    invariant found.is_empty() or any range in ranges { range.clashes() }
+
     entry = named[at]
     if not ranges[entry].clashes() or has_clash_below[entry] { continue }
     below = range_below(tree, ranges, entry)
@@ -105,7 +137,14 @@ pub fn link(input: Hierarchy, rows: [LimitRow]) -> Limits {
 
   named = find_entries(input.entries, rows)
   var linked = Limits()
-  for at, row in rows { linked[named[at]] = row.limit }
+  for at, row in rows {
+    invariant every done in 0..at { linked.get(named[done]) == rows[done].limit }
+    invariant every entry, limit in linked {
+      any done in 0..at { named[done] == entry and rows[done].limit == limit }
+    }
+
+    linked[named[at]] = row.limit
+  }
 
   clashes = find_clashes(input.tree, linked, rows, named)
   if not clashes.is_empty() { fail Malformed { mistakes: clashes } }

@@ -1,5 +1,6 @@
 // The limits that a planner puts on entries' figures, and the room that they leave.
 import big { Integer }
+import ./problem { is_allowed }
 import ./tree { Tree }
 
 // Both ends are in whole units, and none is no limit.
@@ -33,11 +34,46 @@ pub data Range { least: Integer, most: Integer? }
 
 pub fn Range.clashes(self) -> Bool { not are_in_order(@least, @most) }
 
+pub spec fn Range.has(self, figure: Int, parts: Int) -> Bool {
+  @least.value() * parts <= figure and if @most is some(most) { figure <= most.value() * parts }
+}
+
+// The figures are in `parts`ths of a unit. They add up, have no store below zero and keep every
+// limit.
+pub spec fn is_possible(tree: Tree, limits: Limits, figures: [Int], parts: Int) -> Bool {
+  parts > 0 and is_allowed(tree, figures) and keeps_limits(limits, figures, parts)
+}
+
+// The entries from `first` on are in their ranges.
+pub spec fn are_in(ranges: [Range], figures: [Int], parts: Int, first: Int) -> Bool {
+  first >= 0
+    and ranges.size == figures.size
+    and every entry in first..ranges.size { ranges[entry].has(figures[entry], parts) }
+}
+
 // Returns the sum of the children's ranges. A store needs 0 and allows any amount.
 pub fn range_below(tree: Tree, ranges: [Range], entry: Int) -> Range {
-  zero = Integer.from_int(0)
+  require ranges.size == tree.size() and 0 <= entry < tree.size()
+  claim every figures: [Int] {
+    every parts: Int {
+      if is_allowed(tree, figures) and are_in(ranges, figures, parts, entry + 1) {
+        result.has(figures[entry], parts)
+      }
+    }
+  }
+
+  (zero, first) = (Integer.from_int(0), tree.first_child(entry))
   var sum = Range { least: zero, most: if tree.is_store(entry) { none } else { zero } }
-  for child in ranges[tree.first_child(entry)..tree.children_end(entry)] {
+  for at, child in ranges[first..tree.children_end(entry)] {
+    invariant if tree.is_store(entry) { sum.least.value() == 0 and sum.most is none }
+    invariant every figures: [Int] {
+      every parts: Int {
+        if are_in(ranges, figures, parts, entry + 1) {
+          sum.has(figures[first..first + at].sum(), parts)
+        }
+      }
+    }
+
     sum.least = sum.least.add(child.least)
     sum.most = if sum.most is some(so_far) and child.most is some(most) {
       so_far.add(most)
@@ -50,8 +86,22 @@ pub fn range_below(tree: Tree, ranges: [Range], entry: Int) -> Range {
 }
 
 pub fn ranges_of(tree: Tree, limits: Limits) -> List<Range> {
+  claim result.size == tree.size()
+  claim every figures: [Int] {
+    every parts: Int {
+      if is_possible(tree, limits, figures, parts) { are_in(result, figures, parts, 0) }
+    }
+  }
+
   var ranges = List.filled(tree.size(), Range { least: Integer.from_int(0), most: none })
   for entry in reverse 0..tree.size() {
+    invariant ranges.size == tree.size()
+    invariant every figures: [Int] {
+      every parts: Int {
+        if is_possible(tree, limits, figures, parts) { are_in(ranges, figures, parts, entry) }
+      }
+    }
+
     var range = range_below(tree, ranges, entry)
     limit = limit_of(limits, entry)
     if limit.min is some(low) and low.compare(range.least) > 0 { range.least = low }
