@@ -325,7 +325,7 @@ test "damaged input is reconciled or refused, without a panic or a hang" (
 data Value { digits: Int, exponent: Int = 0 }
 
 // The first row is the company, and each other one's parent is an earlier row.
-data Row { parent: u8, forecast: Value, weight: Value }
+data Row { parent: u8, forecast: Value, weight: Value, min: Value? = none, max: Value? = none }
 
 const finest_places = 20
 
@@ -363,8 +363,27 @@ fn untidy_csv(rows: [List<Text>], edit rng: random.Rng) -> Text {
   file
 }
 
+// An entry with no limits may be left out.
+fn untidy_limits(rows: [Row], edit rng: random.Rng) -> Text {
+  var cells: List<List<Text>> = [["name", "MIN", "Max"]]
+  for at in shuffled_positions(rows.size, edit rng) {
+    low = rows[at].min?.written(edit rng) else ""
+    high = rows[at].max?.written(edit rng) else ""
+    if low != "" or high != "" or rng.below(2) == 0 { cells.push(["n{at}", low, high]) }
+  }
+
+  untidy_csv(cells, edit rng)
+}
+
+fn limit_cells(row: Row, whole: Integer) -> Text {
+  (low, high) = (row.min?.plain() else "-", row.max?.plain() else "-")
+  met = ["-", "min", "max", "fixed"][Int(low == "{whole}") + 2 * Int(high == "{whole}")]
+  "{low} {high} {met}"
+}
+
 // Lists the rows in any order, and compares each printed line, and its indent, with the model's.
-fn expect_the_models_table(rows: [Row], seed: u64) {
+// The limits are in a file of their own, in another order.
+fn expect_the_models_table(rows: [Row], seed: u64, has_limits: Bool = false) {
   var rng = random.new(seed)
   order = shuffled_positions(rows.size, edit rng)
   listed = order.map(at => rows[at])
@@ -372,6 +391,8 @@ fn expect_the_models_table(rows: [Row], seed: u64) {
     parent: if at == 0 { none } else { order.find(Int(rows[at].parent) % at) },
     forecast: rows[at].forecast.in_finest_places(),
     weight: rows[at].weight.in_finest_places(),
+    min: rows[at].min?.in_finest_places(),
+    max: rows[at].max?.in_finest_places(),
   })
 
   var cells: List<List<Text>> = [["Name", "parent", "FORECAST", "weight", "note"]]
@@ -380,16 +401,23 @@ fn expect_the_models_table(rows: [Row], seed: u64) {
     cells.push(["n{at}", parent, row.forecast.written(edit rng), row.weight.written(edit rng), "7"])
   }
 
-  var fit = model.exact_fit(nodes) else panic("there are no limits")
+  file = untidy_csv(cells, edit rng)
+  limits_file = if has_limits { some(untidy_limits(listed, edit rng).into_bytes()) } else { none }
+  var fit = model.exact_fit(nodes) else {
+    expect reconciled_table(file, limits_file) fails Malformed { is_in_limits: true, .. }
+    return
+  }
+
   fit.denominator = fit.denominator.mul(Integer.from_int(10).pow(finest_places))
   finals = model.finals(nodes, fit)
   expected = model.outline(nodes).map(((at, level)) => {
     given = "{listed[at].weight.plain()} {listed[at].forecast.plain()}"
     fractional = model.shown(fit.numerators[at], fit.denominator, finals[at])
-    (2 * level, "n{at} {given} {fractional} {finals[at]}")
+    limit = if has_limits { " {limit_cells(listed[at], finals[at])}" } else { "" }
+    (2 * level, "n{at} {given} {fractional} {finals[at]}{limit}")
   })
 
-  printed = reconciled_table(untidy_csv(cells, edit rng))
+  printed = reconciled_table(file, limits_file)
   expect printed.lines()[1..].map(line => (line.skip(0, " "), line.words().list().join(" ")))
     == expected
 }
@@ -434,4 +462,37 @@ test "prints the exact model's table for decimals of any size" (
   })
 
   expect_the_models_table(rows, seed)
+}
+
+// The model tries up to three choices for each entry.
+type FewerParents = List<u8> where 1 <= it.size <= 6
+
+test "prints the exact model's table within limits, or refuses them if it finds no figures" (
+  parents: FewerParents,
+  weight_spread: Spread,
+  seed: u64,
+) {
+  var rng = random.new(seed)
+  is_small = rng.below(2) == 0
+  exponent = if is_small { 0 } else { rng.below(10) }
+  rows = parents.map(parent => {
+    low = rng.below(8)
+    Row {
+      parent,
+      forecast: if is_small {
+        Value { digits: rng.below(24) - 3 }
+      } else {
+        random_value(lowest: -5, 4, edit rng)
+      },
+      weight: if is_small {
+        Value { digits: 1 + rng.below(4) }
+      } else {
+        random_value(lowest: 1, weight_spread, edit rng)
+      },
+      min: if rng.below(3) == 0 { Value { digits: low, exponent } } else { none },
+      max: if rng.below(3) == 0 { Value { digits: low + rng.below(8), exponent } } else { none },
+    }
+  })
+
+  expect_the_models_table(rows, seed, has_limits: true)
 }

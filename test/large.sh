@@ -5,17 +5,25 @@ set -eu
 
 # Checks that every entry is printed once with its own forecast and weight, that the final figures
 # add up, and that each is at least 0 and its fractional figure rounded. A second run has to print
-# the same.
+# the same. With `--limits`, which names the same file, each figure has to be within its own limits.
 check() {
-  "$PROGRAM" "$1" > out
-  "$PROGRAM" "$1" | cmp - out
-  awk -v file="$1" '
+  "$PROGRAM" "$@" > out
+  "$PROGRAM" "$@" | cmp - out
+  awk -v file="$1" -v has_limits=$(($# > 1)) '
     function wrong(what) { print file ": " what; failed = 1; exit 1 }
     FNR == 1 { next }
     FNR == NR {
       split($0, cells, ","); name = cells[1]
       parent[name] = cells[2]; forecast[name] = cells[3]; weight[name] = cells[4]
+      low[name] = cells[5]; high[name] = cells[6]
       next
+    }
+    has_limits {
+      name = $(NF - 7)
+      if ($(NF - 2) != low[name] || $(NF - 1) != high[name]) wrong(name " has other limits")
+      if ($(NF - 4) < low[name] || $(NF - 3) < low[name]) wrong(name " is below its min")
+      if ($(NF - 4) > high[name] || $(NF - 3) > high[name]) wrong(name " is above its max")
+      sub(/ +[^ ]+ +[^ ]+ +[^ ]+$/, "")
     }
     {
       name = $(NF - 4); fractional = $(NF - 1)
@@ -67,3 +75,21 @@ awk 'BEGIN {
   for (i = 1; i < 100000; i++) printf "r%d,r%d,0,1\ns%d,r%d,0,1\n", i, i - 1, i, i - 1
 }' > fading.csv
 check fading.csv
+
+# 100,000 stores on the tenth level, with limits on every entry. A parent's limits are either close
+# together or far apart, which leaves it the most bends to pass on.
+awk 'BEGIN {
+  print "name,parent,forecast,weight,min,max"
+  count = split("1 4 13 46 167 600 2150 7740 27800 100000", sizes)
+  for (level = count; level >= 1; level--) for (i = 0; i < sizes[level]; i++) {
+    name = "n" level "." i
+    parent = level == 1 ? "" : "n" (level - 1) "." (i % sizes[level - 1])
+    kept = level == count ? i * 7919 % 997 : sums[name]
+    sums[parent] += kept
+    room = i % 3 == 1 ? i % 11 : kept
+    printf "%s,%s,%.2f,%.15g,%d,%d\n", name, parent, kept * (0.6 + i * 37 % 89 / 100),
+      1 / (1 + i % 9973), (kept > room ? kept - room : 0), kept + room
+  }
+}' > limited.csv
+check limited.csv --limits limited.csv
+for met in min max fixed -; do grep -q "[0-9]  *$met\$" out; done
