@@ -14,6 +14,13 @@ pub fn are_in_order(low: Integer?, high: Integer?) -> Bool {
 }
 
 pub fn limit_of(limits: Limits, entry: Int) -> Limit {
+  // The table and its claim both use this, so they'd share a slip in it.
+  claim if limits.has(entry) {
+    result == limits[entry]
+  } else {
+    result.min is none and result.max is none
+  }
+
   limits.get(entry) else Limit { min: none, max: none }
 }
 
