@@ -34,7 +34,8 @@ None.
 - A second company is refused.
 - Fractional figures within 10^-18 of the best fit are exact enough.
 - Thousands of levels may be slow. Where stores hit zero level after level, the time grows with the
-  square of the depth: 8,000 levels can take 30 seconds.
+  square of the depth: 8,000 levels can take 30 seconds. With any limits at all, it grows with the
+  number of entries times the depth, so 50,000 levels take more than a minute.
 - Fractional figures are shown to four places, with a half going up, so as shown they may not add up
   in the last place. One that would look a whole unit from its final figure gets more places.
 - Remainders are rounded to 12 places before they're compared with each other or with a half.

@@ -18,10 +18,11 @@ prints
         Exeter       1       190    124.5943    125
         Truro      0.5        12      0.0000      0
 
-**Fractional** is the best fit: of all figures that add up and have no store below zero, it has the
-least sum of weight times squared change. **Final** is in whole units. The company goes to the
-nearest unit, and a half goes up. Then each parent's children are rounded down, and its spare units
-go to those with the largest remainders. A tie goes to the one that's first in the file.
+**Fractional** is the best fit: of all figures that add up, have no store below zero and keep any
+limits, it has the least sum of weight times squared change. **Final** is in whole units. The
+company goes to the nearest unit, and a half goes up. Then each parent's children are rounded down,
+and its spare units go to those with the largest remainders. A tie goes to the one that's first in
+the file.
 
 With up to ten levels or so, a file of 100,000 stores takes under a second, and a million take about
 7 seconds and 700 MB. It can take far longer if there are thousands of levels, or weights that are
@@ -53,6 +54,53 @@ A malformed file gets no figures. Its mistakes go to standard error with their l
 code is 1. The code is 2 for a wrong command line or a file that can't be read, and 3 if the table
 can't be written. A pipe that closes early, as with `| head`, ends the program with code 141.
 
+## Limits
+To keep figures within limits, list them in a second file, such as examples/limits.csv:
+
+    name,min,max
+    Company,1000,1000
+    Leeds,,350
+    Truro,10,
+
+Then
+
+    out/reconcile examples/forecasts.csv --limits examples/limits.csv
+
+prints
+
+    name        weight  original  fractional  final   min   max     at
+    Company          5      1000   1000.0000   1000  1000  1000  fixed
+      North          2       640    591.8261    592     -     -      -
+        Leeds        1       410    350.0000    350     -   350    max
+        York         1     265.5    241.8261    242     -     -      -
+      South          2       430    408.1739    408     -     -      -
+        Bath         3       310    284.5435    284     -     -      -
+        Exeter       1       190    113.6304    114     -     -      -
+        Truro      0.5        12     10.0000     10    10     -    min
+
+When an entry meets a limit, the others are readjusted, above it, beside it and below it. `at` says
+whether the final figure equals its `min`, its `max` or both (`fixed`).
+
+The limits file is read by the forecast file's rules, with the same exception for stray quotes.
+Other columns are ignored, so one sheet can serve as both files. Either file may be `-`, but not
+both.
+- `name` is an entry at any level, and may appear once. Entries needn't be listed.
+- `min` and `max` are whole numbers, zero or more, such as `40`, `40.0` or `4e1`. An empty one is no
+  limit, and equal ones fix the figure. A `min` can't be above its `max`.
+
+Limits that can't all be kept are refused. An entry needs at least its `min` and the sum of what its
+children need. It allows at most its `max` and, if it has children, the sum of what they allow. Each
+entry that needs more than it allows, and has no such clash below it, is reported at its own line:
+
+    reconcile: limits line 2: "North" has a max of 500, but the entries below it need at least 520
+
+The forecast file's mistakes come first, then the limits file's bad rows, then its unknown or
+repeated names, and then clashes. Each stage only runs if those before it found nothing.
+
+With up to ten levels and limits on every entry, 100,000 stores take 1 to 4 seconds, in files of up
+to 200,000 entries. The time grows with the entries too: if each of those stores has eight parents
+of its own, it's about 11 seconds and 1 GB.
+
 ## What's proved, and what isn't
 These are **proved**, for any file, of a run that isn't cut short by a panic (code 101), a closed
 pipe or a lack of memory:
@@ -60,40 +108,52 @@ pipe or a lack of memory:
   blank becomes an entry, with that row's name and parent and exactly its forecast and weight. This
   starts from the text after the csv library has dropped the spaces around quoted cells. Lines
   between a cell's quotes are part of that cell, and aren't rows. A file is refused if a cell has a
-  line break and as many commas as separate the header's columns.
+  line break and as many commas as separate the header's columns. The same goes for a limits file
+  (`read_limits`), and each row's name, `min` and `max`.
 - **Linking** (`link` and `Hierarchy`). The tree has just those entries, each once. An entry's
   children are the entries that name it, in the file's order. The entries are refused if, and only
   if, there are none, or they have a repeated name, an unknown parent, a second company or a cycle.
-- **The figures** (`reconcile`). Every parent is exactly the sum of the entries that name it, and no
-  figure is below zero, before or after rounding. Each final figure is its fractional figure rounded
-  up or down. The solver's search ends (`best_fit`).
+- **Linking the limits** (`limit_rows.link`). Unless they're refused, each row's limits go unchanged
+  to the entry that it names, and there are no others. Rows that name different entries aren't
+  refused if any figures, even fractional ones, could keep them all.
+- **The figures** (`reconcile`). Every parent is exactly the sum of the entries that name it, before
+  and after rounding. Without limits, no figure is below zero. Each final figure is its fractional
+  figure rounded up or down. The solver's search ends (`best_fit`).
 - **The table's cells** (`table_of`). Each entry has one row, indented under its parent, with its
   own name, weight, forecast and final figure. Its fractional figure is shown in full, or rounded up
-  or down to at least four places.
+  or down to at least four places. With `--limits`, it also has its own limits, and `at` says which
+  of them its final figure equals.
 - **Printing** (`print_reconciled`). A file that's refused gets exit code 1 and nothing on standard
   output. Any other gets the whole table, or else exit code 3.
 
 The best fit is **checked on every run**, and the program stops with code 101 and no figures if the
-check fails. It's proved that the problem which is checked has the entries' own tree and forecasts,
-and weights in exactly their ratios, and that fractional figures which pass are each within 10^-18
-of a unit of its exact best fit. Each final figure is then the exact best fit rounded up or down, so
-one that's exactly whole stays as it is.
+check fails. It's proved that the problem which is checked has the entries' own tree, forecasts and
+limits, and weights in exactly their ratios, and that fractional figures which pass are each within
+10^-18 of a unit of its exact best fit. Each final figure is then the exact best fit rounded up or
+down, so one that's exactly whole stays as it is.
 
-The compiler ensures that the table depends only on the file's contents, so the same file always
-gives the same result.
+With limits, it's **checked on every run** in the same way that no fractional figure is below zero
+or outside its limits, by any amount. It's proved that no final figure is then either.
+
+The compiler ensures that the table depends only on the files' contents, so the same files always
+give the same result.
 
 The rest is **only tested**:
-- that the solver's answer passes the check, and that nothing else panics
+- that the solver's answer passes the checks, and that nothing else panics
 - that a well-formed file's rows and numbers are accepted, that spaces around quoted cells are
   dropped, and that invalid CSV, a repeated column and a misspelled number are refused
 - that the rule on cells of several lines keeps stray quotes from hiding a store, where each line is
   a full row but for one stray quote at most, and has no quoted cell that begins with a comma
+- that a `min` above its `max`, an unknown or repeated name in the limits and limits that clash are
+  refused, and which clashes are reported
 - the mistakes' messages and lines
 - which way each figure is rounded, and who wins a tie
 - the order in which siblings are printed, and lining the cells up, which replaces any control
   characters in a name
-- reading the file's bytes, and the two lines of `reconciled_table` that chain the proved steps
+- reading the command line and the files' bytes, and the lines of `reconciled_table` that chain the
+  proved steps
 
 The tests compare the printed table with a slow model in exact fractions, on untidy files of up to
-eight entries in any order, with numbers from 10^-20 to 10^26. test/large.sh checks the printed
-rows, sums and rounding for files of 100,000 entries or so.
+eight entries in any order, with numbers from 10^-20 to 10^26, and of up to six entries with
+limits. test/large.sh checks the printed rows, sums, rounding and limits for files of 100,000
+entries or so.
