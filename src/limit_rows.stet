@@ -104,8 +104,6 @@ fn find_clashes(
 
   var found = List<(Size, Mistake)>()
   for at, row in rows {
-    invariant found.is_empty() or any range in ranges { range.clashes() }
-
     entry = named[at]
     if not ranges[entry].clashes() or has_clash_below[entry] { continue }
     below = range_below(tree, ranges, entry)
@@ -138,7 +136,6 @@ pub fn link(input: Hierarchy, rows: [LimitRow]) -> Limits {
   named = find_entries(input.entries, rows)
   var linked = Limits()
   for at, row in rows {
-    invariant every done in 0..at { linked.get(named[done]) == rows[done].limit }
     invariant every entry, limit in linked {
       any done in 0..at { named[done] == entry and rows[done].limit == limit }
     }

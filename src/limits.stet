@@ -102,7 +102,6 @@ pub fn ranges_of(tree: Tree, limits: Limits) -> List<Range> {
 
   var ranges = List.filled(tree.size(), Range { least: Integer.from_int(0), most: none })
   for entry in reverse 0..tree.size() {
-    invariant ranges.size == tree.size()
     invariant every figures: [Int] {
       every parts: Int {
         if is_possible(tree, limits, figures, parts) { are_in(ranges, figures, parts, entry) }

@@ -126,7 +126,6 @@ proof fn prices_cancel(
     (first, end) = (tree.starts[parent], tree.starts[count])
     prices_cancel(tree, slopes, pulls, prices, moves, parent)
     dot_of_siblings(slopes, pulls, prices, moves, prices[parent], first, end)
-    prove prices[parent] * moves[first..end].sum() == prices[parent] * moves[parent]
   }
 }
 
@@ -189,11 +188,6 @@ proof fn blocked_gains_little(
   require 2 * ((figure - end) * slope) <= tolerance * tolerance and parts > 0
   require slope > 0 and rival >= parts * end or slope < 0 and rival <= parts * end
   claim gains_little(slope, rival - parts * figure, parts, parts * tolerance)
-
-  prove slope * (rival - parts * end) >= 0
-  prove 2 * (slope * (rival - parts * figure)) >= -parts * (2 * ((figure - end) * slope))
-  prove 2 * (slope * (rival - parts * figure)) >= -parts * (tolerance * tolerance)
-  prove 2 * (parts * (slope * (rival - parts * figure))) >= -square(parts * tolerance)
 }
 
 proof fn rest_gains_little(
@@ -224,6 +218,7 @@ proof fn rest_gains_little(
   } else if limit.min is some(low) {
     blocked_gains_little(slope, figure, rival, low.value() * problem.unit.value(), parts, tolerance)
   } else {
+    // The prover finds this case alone, but it's the one for a store that's held at zero.
     blocked_gains_little(slope, figure, rival, 0, parts, tolerance)
   }
 }
