@@ -1,7 +1,13 @@
 # Notes
 
 ## Open questions
-None.
+1. **Which way should a percentage go when it isn't a whole number of units?** The ticket doesn't
+   say. A `min` is rounded up and a `max` down, since any other way would loosen a limit (rule 8).
+   So 90% to 110% of 265.5 is 239 to 292. A row with no whole number in its range is then refused,
+   such as 90% to 110% of 2.5, or 100% to 100% of 265.5.
+2. **What should a percentage of a negative forecast mean?** It's taken as it comes: 90% of -10 is
+   -9. Such a `min` is shown and holds nothing back. Such a `max` is refused, since no figure can
+   keep it (rules 2 and 8). So 90% to 110% is refused for any entry with a negative forecast.
 
 ## Rules that must always hold
 1. The numbers add up: every parent's final figure is exactly the sum of its children's, at every
@@ -22,6 +28,9 @@ None.
 9. Well-formed limits are refused only if no figures could keep them all.
 10. Without `--limits`, every file gets the same output and exit code as before there were limits,
     as fast.
+11. A percentage is always of that entry's own original forecast, however the figures move.
+12. Files with no percentage get the same output and exit code as before there were percentages, as
+    fast.
 
 ## Other rules
 - A file is malformed if any cell, even in the header, has both a line break and at least as many
@@ -60,7 +69,12 @@ None.
 - A limits file is read by the same rules as a forecast file, but may have no rows below its header.
   Both files are read before either is judged, so one that can't be read gives exit code 2 even if
   the other has mistakes. Giving `--limits` twice is a wrong command line.
-- A limit is whole by its value, so `400e-1` and `-0` are limits. A `min` above its `max` is a bad
-  row. A row with neither limit still has to name an entry that no other row names. An unknown name
-  is reported as unknown on each row that has it, and not as repeated.
+- A limit goes by its value, so `400e-1`, `-0` and `-0%` are limits. A `min` above its `max` is a
+  bad row if both are in units or both are percentages. Percentages are compared exactly as they're
+  written, whatever they'd come to.
+- A row with neither limit still has to name an entry that no other row names. An unknown name is
+  reported as unknown on each row that has it, and not as repeated.
+- The limit that a percentage stands for is the rounded one, for the fractional figures too.
+- A `max` that comes to less than zero, and isn't below its `min`, is a clash. Even for a store, the
+  message is the usual one, and ends "the entries below it need at least 0".
 - `at` only looks at the limits that are given. A store at zero with no `min` shows `-`.
