@@ -3,7 +3,8 @@ import big { Integer }
 import ./problem { is_allowed }
 import ./tree { Tree }
 
-// Both ends are in whole units, and none is no limit.
+// Both ends are in whole units, and none is no limit. A percentage of a negative forecast can put
+// either below zero.
 pub data Limit { min: Integer?, max: Integer? } where are_in_order(min, max)
 
 // The key is an entry's number in the tree.
@@ -22,6 +23,11 @@ pub fn limit_of(limits: Limits, entry: Int) -> Limit {
   }
 
   limits.get(entry) else Limit { min: none, max: none }
+}
+
+// Returns the min, or zero if there's none or it's negative, since no figure is below zero.
+pub fn Limit.lowest(self) -> Integer {
+  if @min is some(low) and low.sign() > 0 { low } else { Integer.from_int(0) }
 }
 
 // `unit` is how much of `figure` makes one unit.

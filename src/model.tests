@@ -115,7 +115,10 @@ fn best_from(nodes: [Node], at: Int, free: [Int], pinned: [(Int, Integer)]) -> F
 
   with_it: List<Int> = if is_store(nodes, at) { free + [at] } else { free }
   var fits: List<Fractions?> = [best_from(nodes, at + 1, with_it, pinned)]
-  if is_store(nodes, at) and node.min is none { fits.push(best_from(nodes, at + 1, free, pinned)) }
+  if is_store(nodes, at) and (node.min is none or node.min?.sign() == -1) {
+    fits.push(best_from(nodes, at + 1, free, pinned))
+  }
+
   if node.min is some(low) {
     fits.push(best_from(nodes, at + 1, with_it, pinned + [(at, low)]))
   }

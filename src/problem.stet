@@ -65,10 +65,8 @@ pub spec fn Problem.is_best_fit(self, figures: [Int]) -> Bool {
   }
 }
 
-// Returns an entry's min in ticks, or else zero, since no figure is below that.
-pub fn Problem.lowest(self, entry: Int) -> Integer {
-  limit_of(@limits, entry).min?.mul(@unit) else Integer.from_int(0)
-}
+// Returns the least that an entry's own limit lets its figure be, in ticks.
+pub fn Problem.lowest(self, entry: Int) -> Integer { limit_of(@limits, entry).lowest().mul(@unit) }
 
 // Returns an entry's max in ticks, if it has one.
 pub fn Problem.highest(self, entry: Int) -> Integer? { limit_of(@limits, entry).max?.mul(@unit) }

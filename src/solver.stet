@@ -31,9 +31,7 @@ pub fn places_needed(weights: [Integer]) -> Size {
 // forecast, or else lowering it would fit better. So those add up to the company's figure or more.
 pub fn ceiling_of(forecasts: [Integer], unit: Integer, limits: Limits) -> Integer {
   var ceiling = total(forecasts.map(forecast => forecast.abs())).add_int(1)
-  for _, limit in limits {
-    ceiling = ceiling.add((limit.min?.add_int(1) else Integer.from_int(1)).mul(unit))
-  }
+  for _, limit in limits { ceiling = ceiling.add(limit.lowest().add_int(1).mul(unit)) }
 
   ceiling
 }

@@ -73,6 +73,12 @@ test "a limit can lift a store off zero" {
     == integers([1300, 800, 500])
 }
 
+test "a min below zero holds nothing back, and a store still stops at zero" {
+  low = each(-1, -1000)
+  expect fit_in_hundredths([2], [0, 1, 30], [1, 1, 1], [(each(0..3), low, none)])
+    == integers([1500, 0, 1500])
+}
+
 type Power = Int where 0 <= it <= 40
 type FewCounts = List<ChildCount> where it.size <= 6 and it.sum() <= 8
 
@@ -104,8 +110,9 @@ fn random_limits(shape: Tree, seed: u64, largest: Int) -> List<(Int, Int?, Int?)
   }
 
   (rarity, width) = (1 + rng.below(3), [1, 2, largest][rng.below(3)])
+  lowest = [0, -largest][rng.below(2)]
   List.filled_by(shape.size(), entry => {
-    (low, high) = (max(kept[entry] - rng.below(width), 0), kept[entry] + rng.below(width))
+    (low, high) = (max(kept[entry] - rng.below(width), lowest), kept[entry] + rng.below(width))
     (
       entry,
       if rng.below(2 * rarity) <= 1 { some(low) } else { none },

@@ -41,7 +41,7 @@ spec fn are_slopes(tree: Tree, slopes: [Int], pulls: [Int], prices: [Int]) -> Bo
 
 spec fn Problem.rests(self, entry: Int, figure: Int, slope: Int, tolerance: Int) -> Bool {
   limit = limit_of(@limits, entry)
-  lowest = if limit.min is some(low) { low.value() * @unit.value() } else { 0 }
+  lowest = if limit.min is some(low) { max(low.value(), 0) * @unit.value() } else { 0 }
   slope.abs() <= tolerance
     or slope > 0 and 2 * ((figure - lowest) * slope) <= tolerance * tolerance
     or slope < 0
@@ -215,7 +215,7 @@ proof fn rest_gains_little(
       parts,
       tolerance,
     )
-  } else if limit.min is some(low) {
+  } else if limit.min is some(low) and low.value() > 0 {
     blocked_gains_little(slope, figure, rival, low.value() * problem.unit.value(), parts, tolerance)
   } else {
     // The prover finds this case alone, but it's the one for a store that's held at zero.
