@@ -66,6 +66,11 @@ pub fn Number.scaled(self, places: Size) -> Integer {
   @digits.mul(power_of_ten(places - @places))
 }
 
+pub fn Number.is_above(self, other: Number) -> Bool {
+  places = max(@places, other.places)
+  @scaled(places).compare(other.scaled(places)) > 0
+}
+
 // Returns the number as an Integer, or none if it isn't whole.
 pub fn Number.whole(self) -> Integer? {
   claim if result is some(whole) { @is_fraction(whole.value(), 1) }
