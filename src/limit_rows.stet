@@ -1,19 +1,38 @@
-// Gives each row of a limits file to the entry that it names, and refuses limits that clash.
+// Gives each row of a limits file to the entry that it names, in units, and refuses limits that
+// clash.
+import big { Integer }
+import ./bounds { Bound, Side }
 import ./hierarchy { Hierarchy }
-import ./limits { Limits, is_possible, range_below, ranges_of }
+import ./limits { Limit, Limits, is_possible, keeps_limits, limit_of, range_below, ranges_of }
 import ./mistakes { Malformed, Mistake }
+import ./number { Number }
 import ./problem { is_allowed }
 import ./sheet { Entry, LimitRow }
 import ./tree { Tree }
 
-// Each row's limit is on the entry with that name, and there are no others.
+spec fn is_end_of(end: Integer?, written: Bound?, side: Side, forecast: Number) -> Bool {
+  some(bound) = written else return end is none
+  end is some(units) and bound.comes_to(side, forecast, units.value())
+}
+
+spec fn is_limit_of(limit: Limit, row: LimitRow, forecast: Number) -> Bool {
+  is_end_of(limit.min, row.min, :min, forecast) and is_end_of(limit.max, row.max, :max, forecast)
+}
+
+// Each row's limit is on the entry with that name, and goes by that entry's own forecast. There are
+// no others.
 spec fn are_limits_of(limits: Limits, entries: [Entry], rows: [LimitRow]) -> Bool {
   (every row in rows {
-    any at, entry in entries { entry.name == row.name and limits.get(at) == row.limit }
+    any at, entry in entries {
+      entry.name == row.name
+        and limits.get(at) is some(limit)
+        and is_limit_of(limit, row, entry.forecast)
+    }
   })
     and every at, limit in limits {
-      0 <= at < entries.size
-        and any row in rows { entries[at].name == row.name and limit == row.limit }
+      0 <= at < entries.size and any row in rows {
+        entries[at].name == row.name and is_limit_of(limit, row, entries[at].forecast)
+      }
     }
 }
 
@@ -23,11 +42,21 @@ spec fn have_good_names(entries: [Entry], rows: [LimitRow]) -> Bool {
   }
 }
 
+spec fn has_percentage(row: LimitRow) -> Bool {
+  row.min is some(:percent(_)) or row.max is some(:percent(_))
+}
+
+// The figure keeps the row as it's written, with no percentage rounded.
+spec fn keeps_row(row: LimitRow, forecast: Number, figure: Int, parts: Int) -> Bool {
+  (if row.min is some(low) { low.allows(:min, forecast, figure, parts) })
+    and (if row.max is some(high) { high.allows(:max, forecast, figure, parts) })
+}
+
 // The figures are in `parts`ths of a unit, so they can stand for any fractions.
 spec fn keeps_rows(entries: [Entry], rows: [LimitRow], figures: [Int], parts: Int) -> Bool {
   parts > 0 and figures.size == entries.size and every row in rows {
     every at, entry in entries {
-      if entry.name == row.name { row.limit.is_kept_by(figures[at], parts) }
+      if entry.name == row.name { keeps_row(row, entry.forecast, figures[at], parts) }
     }
   }
 }
@@ -80,6 +109,17 @@ fn find_entries(entries: [Entry], rows: [LimitRow]) -> List<Int> {
   named
 }
 
+fn limit_in_units(row: LimitRow, forecast: Number) -> Limit {
+  claim if succeeds { is_limit_of(result, row, forecast) }
+
+  (low, high) = (row.min?.in_units(:min, forecast), row.max?.in_units(:max, forecast))
+  if low is some(least) and high is some(most) and least.compare(most) > 0 {
+    fail Mistake.min_comes_above_max(row.name, least, most)
+  }
+
+  Limit { min: low, max: high }
+}
+
 // Returns a mistake for each entry that clashes and has no clash anywhere below it. Its children
 // then need no more than they allow, so one of its own limits is at fault, and it has a row.
 fn find_clashes(
@@ -106,11 +146,11 @@ fn find_clashes(
   for at, row in rows {
     entry = named[at]
     if not ranges[entry].clashes() or has_clash_below[entry] { continue }
-    below = range_below(tree, ranges, entry)
-    if row.limit.max is some(high) and high.compare(below.least) < 0 {
+    (limit, below) = (limit_of(limits, entry), range_below(tree, ranges, entry))
+    if limit.max is some(high) and high.compare(below.least) < 0 {
       found.push((row.line, :max_too_low(row.name, high, below.least)))
     } else {
-      (some(low), some(most)) = (row.limit.min, below.most) else panic("its min is the clash")
+      (some(low), some(most)) = (limit.min, below.most) else panic("its min is the clash")
       found.push((row.line, :min_too_high(row.name, low, most)))
     }
   }
@@ -122,10 +162,23 @@ pub fn link(input: Hierarchy, rows: [LimitRow]) -> Limits {
   // No limit is dropped, changed or put on another entry.
   claim if succeeds { are_limits_of(result, input.entries, rows) }
 
-  // Limits that some figures could keep aren't refused.
+  // No percentage is loosened by its rounding.
+  claim every figures: [Int] {
+    every parts: Int {
+      if succeeds
+          and parts > 0
+          and figures.size == input.entries.size
+          and keeps_limits(result, figures, parts) {
+        keeps_rows(input.entries, rows, figures, parts)
+      }
+    }
+  }
+
+  // Limits that some figures could keep aren't refused. With percentages, those have to be whole.
   claim every figures: [Int] {
     every parts: Int {
       if have_good_names(input.entries, rows)
+          and (parts == 1 or every row in rows { not has_percentage(row) })
           and is_allowed(input.tree, figures)
           and keeps_rows(input.entries, rows, figures, parts) {
         succeeds
@@ -134,15 +187,21 @@ pub fn link(input: Hierarchy, rows: [LimitRow]) -> Limits {
   }
 
   named = find_entries(input.entries, rows)
-  var linked = Limits()
+  var linked = Limits(), found = List<(Size, Mistake)>()
   for at, row in rows {
     invariant every entry, limit in linked {
-      any done in 0..at { named[done] == entry and rows[done].limit == limit }
+      any done in 0..at {
+        named[done] == entry and is_limit_of(limit, rows[done], input.entries[entry].forecast)
+      }
     }
 
-    linked[named[at]] = row.limit
+    linked[named[at]] = limit_in_units(row, input.entries[named[at]].forecast) catch mistake {
+      found.push((row.line, mistake))
+      continue
+    }
   }
 
+  if not found.is_empty() { fail Malformed { mistakes: found } }
   clashes = find_clashes(input.tree, linked, rows, named)
   if not clashes.is_empty() { fail Malformed { mistakes: clashes } }
   linked

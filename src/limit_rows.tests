@@ -65,6 +65,13 @@ test "only the lowest clashes are reported, in the file's order" {
   ]
 }
 
+test "a row with no whole number between its percentages is refused" {
+  expect messages_for("York,110%,190%\nLeeds,1%,199%\nAll,50%,50%") == [
+    "2: \"York\" has a min of 2, which is above its max of 1",
+    "4: \"All\" has a min of 1, which is above its max of 0",
+  ]
+}
+
 // Returns every figure up to 12 that the entry could have, by trying all of its children's.
 fn possible_figures(shape: Tree, ends: [(Int?, Int?)], entry: Int) -> List<Int> {
   all = List.filled_by(13, figure => figure)

@@ -38,6 +38,11 @@ test "a malformed file gets its reasons and no figures" with scenarios {
       "a,,1,x",
       "line 2: the weight \"x\" isn't a number like 1200.5 or 1.2e3 (exponents go to 999)",
     ),
+    (
+      "a,,90%,1\nb,a,1,5%",
+      "line 2: the forecast \"90%\" isn't a number like 1200.5 or 1.2e3 (exponents go to 999)\n"
+        + "line 3: the weight \"5%\" isn't a number like 1200.5 or 1.2e3 (exponents go to 999)",
+    ),
     ("a,,1,0", "line 2: the weight 0 isn't above zero"),
     ("\"a,,1,1", "line 2: a quote isn't closed"),
     ("a,,1,1\na,a,1,1", "line 3: the name \"a\" is already used on line 2"),
@@ -247,6 +252,87 @@ test "a header alone adds the columns and changes no figure" with scenarios {
   })
 }
 
+test "a percentage stands for a limit in units" with scenarios {
+  stdout = """
+    name        weight  original  fractional  final   min   max     at
+    Company          5      1000   1000.0000   1000  1000  1000  fixed
+      North          2       640    574.1875    574     -     -      -
+        Leeds        1       410    369.0000    369   369   451    min
+        York         1     265.5    205.1875    205     -     -      -
+      South          2       430    425.8125    426     -     -      -
+        Bath         3       310    248.8125    249     -     -      -
+        Exeter       1       190    171.0000    171   171   209    min
+        Truro      0.5        12      6.0000      6     6     -    min
+
+    """
+  with_tool(() => {
+    expect run_with_limits(
+      "name,min,max\nCompany,1000,1000\nLeeds,90%,110%\nExeter,90%,110%\nTruro,50%,\n"
+    ) == CommandResult { stdout }
+  })
+}
+
+test "percentages may be at any level, and mixed with units" with scenarios {
+  stdout = """
+    name        weight  original  fractional  final   min   max     at
+    Company          5      1000   1000.0000   1000  1000  1000  fixed
+      North          2       640    624.0000    624   624   704    min
+        Leeds        1       410    384.2500    384     -     -      -
+        York         1     265.5    239.7500    240     -     -      -
+      South          2       430    376.0000    376     -     -      -
+        Bath         3       310    248.0000    248   200   248    max
+        Exeter       1       190    128.0000    128     -     -      -
+        Truro      0.5        12      0.0000      0     0     0  fixed
+
+    """
+  with_tool(() => {
+    write_file("f.csv", company)
+    input = "name,min,max\r\nCompany,100%,100.0%\r\nNorth, 97.5% ,\"1.1e2%\"\r\nBath,200,80%\r\nTruro,0%,0\r\n"
+    expect run_command("--limits - f.csv", input: input) == CommandResult { stdout }
+  })
+}
+
+test "one sheet may have percentages, and those of zero fix the figure" with scenarios {
+  stdout = """
+    name  weight  original  fractional  final  min  max     at
+    All        4       150    147.0000    147    -    -      -
+      A        1        50     55.0000     55   45   55    max
+      B        1      62.5     70.0000     70   50   70    max
+      C        1         0      0.0000      0    0    0  fixed
+      D        1        10     22.0000     22    -    -      -
+
+    """
+  with_tool(() => {
+    write_file(
+      "s.csv",
+      "name,parent,forecast,weight,min,max\nAll,,150,4,,\nA,All,50,1,90%,110%\n"
+        + "B,All,62.5,1,80%,112%\nC,All,0,1,90%,110%\nD,All,10,1,,\n",
+    )
+    expect run_command("s.csv --limits s.csv") == CommandResult { stdout }
+  })
+}
+
+test "of a negative forecast, a min holds nothing back and a max is refused" with scenarios {
+  stdout = """
+    name  weight  original  fractional  final  min  max  at
+    All        1        20     25.0000     25    -    -   -
+      A        1       -10      0.0000      0   -9    -   -
+      B        1        30     25.0000     25    -    -   -
+
+    """
+  (row, message) = each(
+    ("A,90%,110%", "a min of -9, which is above its max of -11"),
+    ("A,,110%", "a max of -11, but the entries below it need at least 0"),
+    ("A,,1%", "a max of -1, but the entries below it need at least 0"),
+  )
+  with_tool(() => {
+    write_file("in", "{header}All,,20,1\nA,All,-10,1\nB,All,30,1\n")
+    expect run_command("in --limits -", input: "name,min,max\nA,90%,") == CommandResult { stdout }
+    expect run_command("in --limits -", input: "name,min,max\n{row}")
+      == CommandResult { exit_code: 1, stderr: "reconcile: limits line 2: \"A\" has {message}\n" }
+  })
+}
+
 test "malformed or clashing limits get their reasons and no figures" with scenarios {
   (rows, messages) = each(
     (
@@ -262,6 +348,26 @@ test "malformed or clashing limits get their reasons and no figures" with scenar
     ("York,100,\nleeds,,350\n", "3: the forecast file has no entry \"leeds\""),
     ("York,5,4\n,1,2\n", "2: the min 5 is above the max 4\n3: the name is empty"),
     ("North,,1\nYork,2,\nYork,2,\n", "4: the name \"York\" is already used on line 3"),
+    (
+      "North,,80%\nLeeds,100%,\nYork,220,\n",
+      "2: \"North\" has a max of 512, but the entries below it need at least 630",
+    ),
+    (
+      "Company,,10\nLeeds,90%,300\nSouth,500,110%\n",
+      "3: \"Leeds\" has a min of 369, which is above its max of 300\n"
+        + "4: \"South\" has a min of 500, which is above its max of 473",
+    ),
+    // South clashes too, but that's a later stage.
+    (
+      "South,,1\nBath,2,\nLeeds,90%,300\n",
+      "4: \"Leeds\" has a min of 369, which is above its max of 300",
+    ),
+    ("Hull,90%,\nLeeds,120%,110%\n", "3: the min 120% is above the max 110%"),
+    (
+      "Leeds,90%,110%\nBath,-10%,\n",
+      "3: the min \"-10%\" isn't a percentage, zero or more, like 90% or 97.5%",
+    ),
+    ("Leeds,90%,300\nHull,90%,110%\n", "3: the forecast file has no entry \"Hull\""),
   )
   stderr = messages.lines().map(message => "reconcile: limits line {message}\n").join("")
   with_tool(() => {

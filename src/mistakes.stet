@@ -17,8 +17,10 @@ pub type Mistake =
   | second_company(name: Text, first: Text)
   | cycle(names: List<Text>)
   | not_a_limit(column: Text, cell: Text)
+  | not_a_percentage(column: Text, cell: Text)
   | min_above_max(min: Text, max: Text)
   | unknown_name(Text)
+  | min_comes_above_max(name: Text, min: Integer, max: Integer)
   | max_too_low(name: Text, max: Integer, needed: Integer)
   | min_too_high(name: Text, min: Integer, allowed: Integer)
 
@@ -45,8 +47,12 @@ pub fn Mistake.message(self) -> Text {
       "\"{name}\" has no parent, but \"{first}\" is already the top of the hierarchy"
     :cycle(names) => "the parents go in a circle: {names.join(" -> ")}"
     :not_a_limit(column, cell) => "the {column} {cell} isn't a whole number, zero or more"
+    :not_a_percentage(column, cell) =>
+      "the {column} \"{cell}\" isn't a percentage, zero or more, like 90% or 97.5%"
     :min_above_max(low, high) => "the min {low} is above the max {high}"
     :unknown_name(name) => "the forecast file has no entry \"{name}\""
+    :min_comes_above_max(name, low, high) =>
+      "\"{name}\" has a min of {low}, which is above its max of {high}"
     :max_too_low(name, high, needed) =>
       "\"{name}\" has a max of {high}, but the entries below it need at least {needed}"
     :min_too_high(name, low, allowed) =>

@@ -1,8 +1,7 @@
 // Reads the rows of a planner's CSV files: the forecasts, and any limits.
-import big { Integer }
 import csv
 import unicode
-import ./limits { Limit, are_in_order }
+import ./bounds { Bound }
 import ./mistakes { Malformed, Mistake }
 import ./number { Number }
 
@@ -11,7 +10,7 @@ pub type Weight = Number where it.digits.sign() > 0
 // A store, a region or the company. Only the company has no parent.
 pub data Entry { line: Size, name: Text, parent: Text?, forecast: Number, weight: Weight }
 
-pub data LimitRow { line: Size, name: Text, limit: Limit }
+pub data LimitRow { line: Size, name: Text, min: Bound?, max: Bound? }
 
 const entry_columns: List<Text> = ["name", "parent", "forecast", "weight"]
 const limit_columns: List<Text> = ["name", "min", "max"]
@@ -50,11 +49,17 @@ spec fn cell_in(names: [List<u8>], row: [List<u8>], column: [u8]) -> [u8] {
   trimmed(row.get(names.find(column) else -1) else [])
 }
 
-// An empty cell is no limit, and any other is exactly this whole number, which isn't negative.
-spec fn is_limit_in(end: Integer?, text: [u8]) -> Bool {
-  some(units) = end else return text.is_empty()
-  units.value() >= 0 and any written: Number {
-    written.is_written_as(text) and written.is_fraction(units.value(), 1)
+// An empty cell is no limit. Any other is exactly this whole number or this percentage, and isn't
+// negative.
+spec fn is_limit_in(end: Bound?, text: [u8]) -> Bool {
+  some(bound) = end else return text.is_empty()
+  match bound {
+    :units(units) => units.value() >= 0 and any written: Number {
+      written.is_written_as(text) and written.is_fraction(units.value(), 1)
+    }
+    :percent(percent) => percent.digits.value() >= 0
+      and text.strip_suffix("%") is some(written)
+      and percent.is_written_as(written)
   }
 }
 
@@ -90,14 +95,25 @@ fn name_in(header: [Text], row: [Text]) -> Str {
   name
 }
 
-fn limit_in(header: [Text], row: [Text], column: Str) -> Integer? {
+fn limit_in(header: [Text], row: [Text], column: Str) -> Bound? {
   claim if succeeds {
     is_limit_in(result, cell_in(bytes_of(header), bytes_of(row), column))
   }
 
   text = cell(header, row, column)
   if text.is_empty() { return none }
-  if number_in(header, row, column).whole() is some(units) and units.sign() >= 0 { return units }
+  if text.strip_suffix("%") is some(written) {
+    if number.parse(written) is some(percent) and percent.digits.sign() >= 0 {
+      return :percent(percent)
+    }
+
+    fail Mistake.not_a_percentage(column, text)
+  }
+
+  if number_in(header, row, column).whole() is some(units) and units.sign() >= 0 {
+    return :units(units)
+  }
+
   fail Mistake.not_a_limit(column, text)
 }
 
@@ -123,18 +139,18 @@ Entry is Record {
 LimitRow is Record {
   spec fn is_read_from(self, names: [List<u8>], row: [List<u8>]) -> Bool {
     @name == cell_in(names, row, "name")
-      and is_limit_in(@limit.min, cell_in(names, row, "min"))
-      and is_limit_in(@limit.max, cell_in(names, row, "max"))
+      and is_limit_in(@min, cell_in(names, row, "min"))
+      and is_limit_in(@max, cell_in(names, row, "max"))
   }
 
   fn read(header: [Text], row: [Text], line: Size) -> LimitRow {
     name = name_in(header, row)
     (low, high) = (limit_in(header, row, "min"), limit_in(header, row, "max"))
-    if not are_in_order(low, high) {
+    if low is some(least) and high is some(most) and least.is_above(most) {
       fail Mistake.min_above_max(cell(header, row, "min"), cell(header, row, "max"))
     }
 
-    LimitRow { line, name, limit: Limit { min: low, max: high } }
+    LimitRow { line, name, min: low, max: high }
   }
 }
 

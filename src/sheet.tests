@@ -173,9 +173,17 @@ test "stray quotes never drop an entry or give it another's numbers" (count: Row
   }
 }
 
+fn bound_summary(bound: Bound?) -> Text {
+  match bound {
+    some(:units(units)) => units.decimal()
+    some(:percent(percent)) => "{percent.decimal()}%"
+    none => "-"
+  }
+}
+
 fn limits_summary(text: Str) -> List<Text> {
   read_limits(text).map(row => {
-    "{row.line}|{row.name}|{row.limit.min?.decimal() else "-"}|{row.limit.max?.decimal() else "-"}"
+    "{row.line}|{row.name}|{bound_summary(row.min)}|{bound_summary(row.max)}"
   })
 }
 
@@ -209,6 +217,18 @@ test "every bad row of limits is reported, with its first mistake" {
       (7, :min_above_max("1e1", "9")),
       (8, :not_csv(:wrong_cell_count)),
     ]
+}
+
+test "a percentage is written as a forecast is, and may share a row with units" {
+  expect limits_summary(
+    "name,min,max\na, 97.5% ,\"1.1e2%\"\nb,250,120%\nc,+90%,5\nd,-0%,.5%\ne,1e2%,100.0%"
+  ) == ["2|a|97.5%|110%", "3|b|250|120%", "4|c|90%|5", "5|d|0%|0.5%", "6|e|100%|100.0%"]
+}
+
+test "a percentage needs a number, zero or more, straight before one %" {
+  text = each("%", "90 %", "90\u{A0}%", "9e1 %", "90%%", "-10%", "-1e-999%", "x%", "1e1000%")
+  expect mistakes_in_limits("name,min,max\na,{text},\nb,,{text}")
+    == [(2, :not_a_percentage("min", text)), (3, :not_a_percentage("max", text))]
 }
 
 test "a limits file needs each of its own columns once, and may not hide rows" {
