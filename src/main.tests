@@ -430,8 +430,11 @@ test "damaged input is reconciled or refused, without a panic or a hang" (
 // The number `digits * 10^exponent`.
 data Value { digits: Int, exponent: Int = 0 }
 
+// A limit, and the percentage that's written in its place, if any.
+data End { units: Value, percent: Value? = none }
+
 // The first row is the company, and each other one's parent is an earlier row.
-data Row { parent: u8, forecast: Value, weight: Value, min: Value? = none, max: Value? = none }
+data Row { parent: u8, forecast: Value, weight: Value, min: End? = none, max: End? = none }
 
 const finest_places = 20
 
@@ -443,6 +446,10 @@ fn Value.plain(self) -> Text { model.plain(Integer.from_int(@digits), @exponent)
 
 fn Value.written(self, edit rng: random.Rng) -> Text {
   if rng.below(2) == 0 { @plain() } else { "{@digits}e{@exponent}" }
+}
+
+fn End.written(self, edit rng: random.Rng) -> Text {
+  if @percent is some(percent) { "{percent.written(edit rng)}%" } else { @units.written(edit rng) }
 }
 
 fn shuffled_positions(count: Size, edit rng: random.Rng) -> List<Int> {
@@ -482,7 +489,7 @@ fn untidy_limits(rows: [Row], edit rng: random.Rng) -> Text {
 }
 
 fn limit_cells(row: Row, whole: Integer) -> Text {
-  (low, high) = (row.min?.plain() else "-", row.max?.plain() else "-")
+  (low, high) = (row.min?.units.plain() else "-", row.max?.units.plain() else "-")
   met = ["-", "min", "max", "fixed"][Int(low == "{whole}") + 2 * Int(high == "{whole}")]
   "{low} {high} {met}"
 }
@@ -497,8 +504,8 @@ fn expect_the_models_table(rows: [Row], seed: u64, has_limits: Bool = false) {
     parent: if at == 0 { none } else { order.find(Int(rows[at].parent) % at) },
     forecast: rows[at].forecast.in_finest_places(),
     weight: rows[at].weight.in_finest_places(),
-    min: rows[at].min?.in_finest_places(),
-    max: rows[at].max?.in_finest_places(),
+    min: rows[at].min?.units.in_finest_places(),
+    max: rows[at].max?.units.in_finest_places(),
   })
 
   var cells: List<List<Text>> = [["Name", "parent", "FORECAST", "weight", "note"]]
@@ -595,8 +602,48 @@ test "prints the exact model's table within limits, or refuses them if it finds 
       } else {
         random_value(lowest: 1, weight_spread, edit rng)
       },
-      min: if rng.below(3) == 0 { Value { digits: low, exponent } } else { none },
-      max: if rng.below(3) == 0 { Value { digits: low + rng.below(8), exponent } } else { none },
+      min: if rng.below(3) == 0 { End { units: Value { digits: low, exponent } } } else { none },
+      max: if rng.below(3) == 0 {
+        End { units: Value { digits: low + rng.below(8), exponent } }
+      } else {
+        none
+      },
+    }
+  })
+
+  expect_the_models_table(rows, seed, has_limits: true)
+}
+
+// The percentage and the forecast are in tenths.
+fn percent_end(percent: Int, forecast: Int, is_min: Bool) -> End {
+  End {
+    units: Value { digits: model.units_for(percent, forecast, is_min) },
+    percent: Value { digits: percent, exponent: -1 },
+  }
+}
+
+test "prints the exact model's table within percentages, or refuses them if it finds no figures" (
+  parents: FewerParents,
+  seed: u64,
+) {
+  var rng = random.new(seed)
+  rows = parents.map(parent => {
+    (forecast, low) = (rng.below(400) - 40, rng.below(1100))
+    high = low + rng.below(2000)
+    Row {
+      parent,
+      forecast: Value { digits: forecast, exponent: -1 },
+      weight: Value { digits: 1 + rng.below(4) },
+      min: match rng.below(4) {
+        0 => none
+        1 => End { units: Value { digits: rng.below(8) } }
+        else => percent_end(low, forecast, is_min: true)
+      },
+      max: match rng.below(5) {
+        0 | 1 => none
+        2 => End { units: Value { digits: rng.below(60) } }
+        else => percent_end(high, forecast, is_min: false)
+      },
     }
   })
 

@@ -143,6 +143,15 @@ fn best_from(nodes: [Node], at: Int, free: [Int], pinned: [(Int, Integer)]) -> F
 // Returns none if no figures could keep the limits.
 pub fn exact_fit(nodes: [Node]) -> Fractions? { best_from(nodes, 0, [], []) }
 
+// Returns the limit that a percentage stands for: the first whole number that keeps it, counting up
+// for a min and down for a max. The percentage and the forecast are in tenths.
+pub fn units_for(percent: Int, forecast: Int, is_min: Bool) -> Int {
+  var units = if is_min { -1000 } else { 1000 }
+  while is_min and units * 10_000 < percent * forecast { units += 1 }
+  while not is_min and units * 10_000 > percent * forecast { units -= 1 }
+  units
+}
+
 // Returns `numerator / denominator` in units of 10^-places. A half goes up.
 fn to_places(numerator: Integer, denominator: Integer, places: Size) -> Integer {
   scaled = numerator.mul(Integer.from_int(10).pow(places))

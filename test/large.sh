@@ -11,11 +11,13 @@ check() {
   "$PROGRAM" "$@" | cmp - out
   awk -v file="$1" -v has_limits=$(($# > 1)) '
     function wrong(what) { print file ": " what; failed = 1; exit 1 }
+    # A percentage is rounded down, or up if `extra` is 99. It and the forecast have to be whole.
+    function units(cell, of, extra) { return cell ~ /%$/ ? int((cell * of + extra) / 100) : cell }
     FNR == 1 { next }
     FNR == NR {
       split($0, cells, ","); name = cells[1]
       parent[name] = cells[2]; forecast[name] = cells[3]; weight[name] = cells[4]
-      low[name] = cells[5]; high[name] = cells[6]
+      low[name] = units(cells[5], cells[3], 99); high[name] = units(cells[6], cells[3], 0)
       next
     }
     has_limits {
@@ -92,4 +94,18 @@ awk 'BEGIN {
   }
 }' > limited.csv
 check limited.csv --limits limited.csv
+for met in min max fixed -; do grep -q "[0-9]  *$met\$" out; done
+
+# 100,000 stores that may each move 10%, in regions that pull them both ways.
+awk 'BEGIN {
+  print "name,parent,forecast,weight,min,max"
+  for (i = 0; i < 100000; i++) {
+    forecast = i * 7919 % 997
+    sums[i % 1000] += forecast; total += forecast
+    printf "s%d,r%d,%d,%d,90%%,110%%\n", i, i % 1000, forecast, 1 + i % 7
+  }
+  for (i = 0; i < 1000; i++) printf "r%d,company,%d,1,0,120%%\n", i, sums[i] * (0.8 + i % 41 / 100)
+  printf "company,,%d,1,100%%,100%%\n", total
+}' > percent.csv
+check percent.csv --limits percent.csv
 for met in min max fixed -; do grep -q "[0-9]  *$met\$" out; done
