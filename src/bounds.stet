@@ -2,6 +2,8 @@
 import big { Integer }
 import ./number { Number, power_of_ten, ten_to }
 
+part proofs/bounds
+
 // A percentage is of the entry's own original forecast.
 pub type Bound = units(Integer) | percent(Number)
 
@@ -27,6 +29,17 @@ pub spec fn Bound.comes_to(self, side: Side, forecast: Number, units: Int) -> Bo
 // A min is rounded up and a max down, so that neither is loosened.
 pub fn Bound.in_units(self, side: Side, forecast: Number) -> Integer {
   claim @comes_to(side, forecast, result.value())
+
+  // Any figure that keeps the rounded limit keeps the exact one, even if it's fractional.
+  claim every figure: Int {
+    every parts: Int {
+      end = result.value() * parts
+      is_kept = if side is :min { end <= figure } else { figure <= end }
+      if parts > 0 and is_kept { @allows(side, forecast, figure, parts) }
+    }
+  } by {
+    allows_further(self, side, forecast, result.value(), figure, parts)
+  }
 
   match self {
     :units(units) => units

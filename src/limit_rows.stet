@@ -52,6 +52,14 @@ spec fn keeps_row(row: LimitRow, forecast: Number, figure: Int, parts: Int) -> B
     and (if row.max is some(high) { high.allows(:max, forecast, figure, parts) })
 }
 
+spec fn is_as_strict(limit: Limit, row: LimitRow, forecast: Number) -> Bool {
+  every figure: Int {
+    every parts: Int {
+      if parts > 0 and limit.is_kept_by(figure, parts) { keeps_row(row, forecast, figure, parts) }
+    }
+  }
+}
+
 // The figures are in `parts`ths of a unit, so they can stand for any fractions.
 spec fn keeps_rows(entries: [Entry], rows: [LimitRow], figures: [Int], parts: Int) -> Bool {
   parts > 0 and figures.size == entries.size and every row in rows {
@@ -59,6 +67,13 @@ spec fn keeps_rows(entries: [Entry], rows: [LimitRow], figures: [Int], parts: In
       if entry.name == row.name { keeps_row(row, entry.forecast, figures[at], parts) }
     }
   }
+}
+
+// The figures show that the rows can be kept. If any row has a percentage they have to be whole,
+// since there may be no whole number between two percentages.
+spec fn is_witness(entries: [Entry], rows: [LimitRow], figures: [Int], parts: Int) -> Bool {
+  keeps_rows(entries, rows, figures, parts)
+    and (parts == 1 or every row in rows { not has_percentage(row) })
 }
 
 // `named` has the numbers of the first rows' entries, which are all different.
@@ -110,7 +125,18 @@ fn find_entries(entries: [Entry], rows: [LimitRow]) -> List<Int> {
 }
 
 fn limit_in_units(row: LimitRow, forecast: Number) -> Limit {
-  claim if succeeds { is_limit_of(result, row, forecast) }
+  claim if succeeds {
+    is_limit_of(result, row, forecast) and is_as_strict(result, row, forecast)
+  }
+
+  claim every figure: Int {
+    every parts: Int {
+      if (parts == 1 or parts > 0 and not has_percentage(row))
+          and keeps_row(row, forecast, figure, parts) {
+        succeeds and result.is_kept_by(figure, parts)
+      }
+    }
+  }
 
   (low, high) = (row.min?.in_units(:min, forecast), row.max?.in_units(:max, forecast))
   if low is some(least) and high is some(most) and least.compare(most) > 0 {
@@ -174,13 +200,12 @@ pub fn link(input: Hierarchy, rows: [LimitRow]) -> Limits {
     }
   }
 
-  // Limits that some figures could keep aren't refused. With percentages, those have to be whole.
+  // Limits that some figures could keep aren't refused.
   claim every figures: [Int] {
     every parts: Int {
       if have_good_names(input.entries, rows)
-          and (parts == 1 or every row in rows { not has_percentage(row) })
           and is_allowed(input.tree, figures)
-          and keeps_rows(input.entries, rows, figures, parts) {
+          and is_witness(input.entries, rows, figures, parts) {
         succeeds
       }
     }
@@ -192,6 +217,21 @@ pub fn link(input: Hierarchy, rows: [LimitRow]) -> Limits {
     invariant every entry, limit in linked {
       any done in 0..at {
         named[done] == entry and is_limit_of(limit, rows[done], input.entries[entry].forecast)
+      }
+    }
+
+    invariant every figures: [Int] {
+      every parts: Int {
+        if is_witness(input.entries, rows, figures, parts) {
+          found.is_empty() and keeps_limits(linked, figures, parts)
+        }
+      }
+    }
+
+    invariant if found.is_empty() {
+      every done in 0..at {
+        linked.get(named[done]) is some(limit)
+          and is_as_strict(limit, rows[done], input.entries[named[done]].forecast)
       }
     }
 
