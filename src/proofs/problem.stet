@@ -205,6 +205,7 @@ proof fn rest_gains_little(
 
   limit = limit_of(problem.limits, entry)
   if slope.abs() <= tolerance {
+    // The prover finds this case alone, but it's the one for an entry that nothing holds.
     flat_gains_little(slope, rival - parts * figure, parts, tolerance)
   } else if slope < 0 and limit.max is some(high) {
     blocked_gains_little(
