@@ -85,8 +85,9 @@ The limits file is read by the forecast file's rules, with the same exception fo
 Other columns are ignored, so one sheet can serve as both files. Either file may be `-`, but not
 both.
 - `name` is an entry at any level, and may appear once. Entries needn't be listed.
-- `min` and `max` are whole numbers, zero or more, such as `40`, `40.0` or `4e1`. An empty one is no
-  limit, and equal ones fix the figure. A `min` can't be above its `max`.
+- `min` and `max` are whole numbers, zero or more, such as `40`, `40.0` or `4e1`, or percentages
+  (see below). An empty one is no limit, and equal ones fix the figure. A `min` can't be above its
+  `max`.
 
 Limits that can't all be kept are refused. An entry needs at least its `min` and the sum of what its
 children need. It allows at most its `max` and, if it has children, the sum of what they allow. Each
@@ -95,11 +96,50 @@ entry that needs more than it allows, and has no such clash below it, is reporte
     reconcile: limits line 2: "North" has a max of 500, but the entries below it need at least 520
 
 The forecast file's mistakes come first, then the limits file's bad rows, then its unknown or
-repeated names, and then clashes. Each stage only runs if those before it found nothing.
+repeated names, then rows with a percentage whose `min` comes to more than their `max`, and then
+clashes. Each stage only runs if those before it found nothing.
 
 With up to ten levels and limits on every entry, 100,000 stores take 1 to 4 seconds, in files of up
 to 200,000 entries. The time grows with the entries too: if each of those stores has eight parents
 of its own, it's about 11 seconds and 1 GB.
+
+### Percentages
+A `min` or `max` may be a percentage of that entry's own original forecast, at any level. It's a
+number, zero or more, with `%` straight after it, such as `90%`, `97.5%` or `1.1e2%`. A row may mix
+one with a limit in units, as in examples/percentages.csv:
+
+    name,min,max
+    Leeds,90%,110%
+    York,90%,110%
+    Bath,250,120%
+
+Then
+
+    out/reconcile examples/forecasts.csv --limits examples/percentages.csv
+
+prints
+
+    name        weight  original  fractional  final  min  max   at
+    Company          5      1000   1020.5338   1021    -    -    -
+      North          2       640    608.7770    609    -    -    -
+        Leeds        1       410    369.7770    370  369  451    -
+        York         1     265.5    239.0000    239  239  292  min
+      South          2       430    411.7568    412    -    -    -
+        Bath         3       310    287.9392    288  250  372    -
+        Exeter       1       190    123.8176    124    -    -    -
+        Truro      0.5        12      0.0000      0    -    -    -
+
+A percentage stands for a limit in whole units, and then works like any other. A `min` is rounded up
+and a `max` down, so no figure moves further than you allowed: York's 238.95 to 292.05 is 239 to 292.
+
+Two percentages in the wrong order are a bad row. Any other row whose `min` comes to more than its
+`max` is refused too:
+
+    reconcile: limits line 3: "Leeds" has a min of 369, which is above its max of 300
+
+That includes a row with no whole number in its range, such as 90% to 110% of 2.5. A percentage of a
+negative forecast can come to less than zero. Such a `min` holds nothing back, and such a `max` is
+refused, since no figure is below zero. Give those entries their limits in units.
 
 ## What's proved, and what isn't
 These are **proved**, for any file, of a run that isn't cut short by a panic (code 101), a closed
@@ -109,13 +149,15 @@ pipe or a lack of memory:
   starts from the text after the csv library has dropped the spaces around quoted cells. Lines
   between a cell's quotes are part of that cell, and aren't rows. A file is refused if a cell has a
   line break and as many commas as separate the header's columns. The same goes for a limits file
-  (`read_limits`), and each row's name, `min` and `max`.
+  (`read_limits`), and each row's name, `min` and `max`, in units or as a percentage.
 - **Linking** (`link` and `Hierarchy`). The tree has just those entries, each once. An entry's
   children are the entries that name it, in the file's order. The entries are refused if, and only
   if, there are none, or they have a repeated name, an unknown parent, a second company or a cycle.
-- **Linking the limits** (`limit_rows.link`). Unless they're refused, each row's limits go unchanged
-  to the entry that it names, and there are no others. Rows that name different entries aren't
-  refused if any figures, even fractional ones, could keep them all.
+- **Linking the limits** (`limit_rows.link`). Unless they're refused, each row's limits go to the
+  entry that it names, and there are no others. A limit in units is unchanged. A percentage is of
+  that entry's own original forecast, rounded up for a `min` and down for a `max`, so any figure
+  that keeps the limit keeps the exact percentage. Rows that name different entries aren't refused
+  if any whole figures could keep them all, or, where there's no percentage, any fractional ones.
 - **The figures** (`reconcile`). Every parent is exactly the sum of the entries that name it, before
   and after rounding. Without limits, no figure is below zero. Each final figure is its fractional
   figure rounded up or down. The solver's search ends (`best_fit`).
@@ -141,7 +183,7 @@ give the same result.
 The rest is **only tested**:
 - that the solver's answer passes the checks, and that nothing else panics
 - that a well-formed file's rows and numbers are accepted, that spaces around quoted cells are
-  dropped, and that invalid CSV, a repeated column and a misspelled number are refused
+  dropped, and that invalid CSV, a repeated column and a misspelled number or percentage are refused
 - that the rule on cells of several lines keeps stray quotes from hiding a store, where each line is
   a full row but for one stray quote at most, and has no quoted cell that begins with a comma
 - that a `min` above its `max`, an unknown or repeated name in the limits and limits that clash are
@@ -155,5 +197,5 @@ The rest is **only tested**:
 
 The tests compare the printed table with a slow model in exact fractions, on untidy files of up to
 eight entries in any order, with numbers from 10^-20 to 10^26, and of up to six entries with
-limits. test/large.sh checks the printed rows, sums, rounding and limits for files of 100,000
-entries or so.
+limits, in units or percentages. test/large.sh checks the printed rows, sums, rounding and limits
+for files of 100,000 entries or so.
