@@ -144,23 +144,25 @@ refused, since no figure is below zero. Give those entries their limits in units
 ## What's proved, and what isn't
 These are **proved**, for any file, of a run that isn't cut short by a panic (code 101), a closed
 pipe or a lack of memory:
-- **Reading** (`read_entries`). Unless the file is refused, each row below the header that isn't
-  blank becomes an entry, with that row's name and parent and exactly its forecast and weight. This
-  starts from the text after the csv library has dropped the spaces around quoted cells. Lines
+- **Reading** (`read_entries` and `read_limits`). Unless a file is refused, every row below its
+  header that isn't blank is read, with its own names and exactly its numbers or percentages. Lines
   between a cell's quotes are part of that cell, and aren't rows. A file is refused if a cell has a
-  line break and as many commas as separate the header's columns. The same goes for a limits file
-  (`read_limits`), and each row's name, `min` and `max`, in units or as a percentage.
-- **Linking** (`link` and `Hierarchy`). The tree has just those entries, each once. An entry's
-  children are the entries that name it, in the file's order. The entries are refused if, and only
-  if, there are none, or they have a repeated name, an unknown parent, a second company or a cycle.
-- **Linking the limits** (`limit_rows.link`). Unless they're refused, each row's limits go to the
-  entry that it names, and there are no others. A limit in units is unchanged. A percentage is of
-  that entry's own original forecast, rounded up for a `min` and down for a `max`, so any figure
-  that keeps the limit keeps the exact percentage. Rows that name different entries aren't refused
-  if any whole figures could keep them all, or, where there's no percentage, any fractional ones.
-- **The figures** (`reconcile`). Every parent is exactly the sum of the entries that name it, before
-  and after rounding. Without limits, no figure is below zero. Each final figure is its fractional
-  figure rounded up or down. The solver's search ends (`best_fit`).
+  line break and at least as many commas as separate the header's columns.
+- **The hierarchy** (`hierarchy.link`). It has just the entries that were read, each once. An
+  entry's children are the entries that name it, in the file's order. The entries are refused if,
+  and only if, there are none, or they have a repeated name, an unknown parent, a second company or
+  a cycle.
+- **The limits** (`limit_rows.link`). Unless they're refused, each limit that was read goes to the
+  entry that its row names, and there are no others. A limit in units is unchanged. A percentage is
+  of that entry's own original forecast, rounded up for a `min` and down for a `max`, so it's never
+  loosened.
+- **No false clash** (`limit_rows.link`). Once the rows have been read, and each names a different
+  entry, the limits are accepted if any whole figures could keep them all. In a file with no
+  percentage, it's enough that fractional figures could.
+- **The figures** (`reconcile`). Every parent is exactly the sum of its children, before and after
+  rounding. Each final figure is its fractional figure rounded up or down. Without limits, no figure
+  is below zero. With limits, that's checked on every run (see below). The solver's search ends
+  (`best_fit`).
 - **The table's cells** (`table_of`). Each entry has one row, indented under its parent, with its
   own name, weight, forecast and final figure. Its fractional figure is shown in full, or rounded up
   or down to at least four places. With `--limits`, it also has its own limits, and `at` says which
@@ -168,32 +170,34 @@ pipe or a lack of memory:
 - **Printing** (`print_reconciled`). A file that's refused gets exit code 1 and nothing on standard
   output. Any other gets the whole table, or else exit code 3.
 
-The best fit is **checked on every run**, and the program stops with code 101 and no figures if the
-check fails. It's proved that the problem which is checked has the entries' own tree, forecasts and
-limits, and weights in exactly their ratios, and that fractional figures which pass are each within
-10^-18 of a unit of its exact best fit. Each final figure is then the exact best fit rounded up or
-down, so one that's exactly whole stays as it is.
-
-With limits, it's **checked on every run** in the same way that no fractional figure is below zero
-or outside its limits, by any amount. It's proved that no final figure is then either.
+These are **checked on every run**. If a check fails, the program stops with code 101 and no figures:
+- **The best fit.** Each fractional figure is within 10^-18 of a unit of the exact best fit for your
+  hierarchy, forecasts, weights and limits. A percentage counts as its rounded limit here. It's
+  proved that the check can't pass any other figures, and that each final figure is then the exact
+  best fit rounded up or down. So a best fit that's whole stays as it is.
+- **Keeping the limits.** No fractional figure is below zero or outside its limits, by any amount.
+  It's proved that the final figures then aren't either.
 
 The compiler ensures that the table depends only on the files' contents, so the same files always
 give the same result.
 
 The rest is **only tested**:
 - that the solver's answer passes the checks, and that nothing else panics
-- that a well-formed file's rows and numbers are accepted, that spaces around quoted cells are
-  dropped, and that invalid CSV, a repeated column and a misspelled number or percentage are refused
-- that the rule on cells of several lines keeps stray quotes from hiding a store, where each line is
-  a full row but for one stray quote at most, and has no quoted cell that begins with a comma
+- that a well-formed file's rows, numbers and percentages are accepted when they're read
+- that dropping the spaces around quoted cells changes nothing else, since the proof of reading
+  starts after that step
+- that invalid CSV, a missing or repeated column and a misspelled number or percentage are refused
+- that the rule on cells of several lines keeps stray quotes from hiding a store or a limit. That
+  holds only if the header is sound, each line below it is a full row but for one stray quote at
+  most, and no quoted cell begins with a comma
 - that a `min` above its `max`, an unknown or repeated name in the limits and limits that clash are
   refused, and which clashes are reported
-- the mistakes' messages and lines
+- the mistakes' messages, lines and order
 - which way each figure is rounded, and who wins a tie
 - the order in which siblings are printed, and lining the cells up, which replaces any control
   characters in a name
-- reading the command line and the files' bytes, and the lines of `reconciled_table` that chain the
-  proved steps
+- reading the command line and the files' bytes, and passing the forecasts and the limits on from
+  one proved step to the next (`reconciled_table`)
 
 The tests compare the printed table with a slow model in exact fractions, on untidy files of up to
 eight entries in any order, with numbers from 10^-20 to 10^26, and of up to six entries with
