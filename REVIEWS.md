@@ -34,3 +34,55 @@ The gaps that the owner has already accepted are as described. Stray quotes besi
 `","` drop a store or a limit, and `Leeds` and `leeds` count as two stores. One limit on a tree of
 8,000 levels took 13 seconds. Weights that are far apart are slow too, as README.md warns: 100,000
 stores with limits and weights of 1e-300 and 1e300 took 11 seconds.
+
+## 2027-01-06, of fcd43ed (where the review above didn't look)
+**No bug found.** Tried on the released program:
+- Rules 10 and 12 of NOTES.md, against releases from before limits (0af680d) and before percentages
+  (6fea104). 10,000 sound or damaged files got the same output, messages and exit code, and 100,000
+  stores took about as long.
+- 50,000 forecast files with stray quotes put in at random, within rule 7. No entry was lost.
+- 10,000 files with byte order marks, blank rows, notes of several lines and spaces around quotes,
+  which got the same table as their tidy forms. In 10,000 more, each bad row got its right line.
+- All 299,592 cells of up to six characters from `01.eE+-_`. Just the numbers were accepted.
+- 30,000 small trees, half of them with numbers from 5e-324 to 1e300 or near 2^63 and 2^64. None
+  panicked, even with tight limits. Limits that hold nothing back changed no final figure, and nor
+  did reconciling the final figures again. In the ordinary half, scaling the weights changed no
+  figure, and shuffling the rows changed no fractional one.
+- A million bad rows or blank rows, a cycle of 100,000 entries, 100,000 tied stores, 16,384 columns
+  and a note of 20 MB. Each took under 2 seconds.
+- Wrong command lines, odd file names, closed standard input and output, and names in several
+  scripts or with terminal escapes.
+
+### For the owner to decide
+The four gaps above are still open. These break no written rule either, and each gives exit code 0
+and no warning. The likeliest is first.
+
+5. **If one sheet serves as both files, forgetting `--limits` ignores its limits.** Leeds gets 400
+   here, and the only sign is that the table has no `min`, `max` and `at`. Rule 10 asks for this.
+
+       name,parent,forecast,weight,min,max
+       Company,,600,1,,
+       Leeds,Company,400,1,,350
+       York,Company,200,1,,
+
+6. **A region whose stores are left out counts as a store**, as NOTES.md says. Without the rows for
+   Leeds and York, examples/forecasts.csv gives North 598 units, which go to no real store.
+7. **A thousands comma shifts a row's numbers if the row also leaves off its last cell.** Leeds is
+   read with a forecast of 1 and a weight of 200. It gets 4 and York 898, though 1,200 and 300
+   already add up. A row that has the comma and all its cells is refused.
+
+       name,parent,forecast,weight,note
+       Company,,1500,1,
+       Leeds,Company,1,200,1
+       York,Company,300,1,
+
+8. **Gap 4 can hide a store too.** York's row is a cell short here. The table has no York, and Leeds
+   gets 500.
+
+       name,parent,forecast,weight,note
+       Company,,600,1,
+       Leeds,Company,400,1,"
+       York,Company,200,1"
+
+As README.md warns, names match exactly, so `Zürich` with `ü` as one character and as `u` plus an
+accent are two stores that look the same. One weight of 1e-999 among 100,000 stores took 11 seconds.
