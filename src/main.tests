@@ -239,6 +239,41 @@ test "one sheet can be both files, and `at` goes by the final figure" with scena
   })
 }
 
+const warning = "reconcile: warning: the columns min and max are ignored without --limits\n"
+
+test "a sheet with limits gets a warning if --limits is forgotten" with scenarios {
+  stdout = """
+    name     weight  original  fractional  final
+    Company       1       600    600.0000    600
+      Leeds       1       400    400.0000    400
+      York        1       200    200.0000    200
+
+    """
+  with_tool(() => {
+    write_file(
+      "s.csv",
+      "name,parent,forecast,weight,min,max\nCompany,,600,1,,\nLeeds,Company,400,1,,350\n"
+        + "York,Company,200,1,,\n",
+    )
+    expect run_command("s.csv") == CommandResult { stdout, stderr: warning }
+  })
+}
+
+test "the warning comes once, however min and max are headed and filled" with scenarios {
+  stdout = """
+    name     weight  original  fractional  final
+    Company       1       630    620.0000    620
+      Leeds       1       400    410.0000    410
+      York        1       200    210.0000    210
+
+    """
+  input = " MAX ,name,parent,\"Min\",forecast,weight,max\r\nhigh,Company,,,630,1,\r\n"
+    + ",Leeds,Company,low,400,1,\r\n,York,Company,,200,1,\r\n"
+  with_tool(() => {
+    expect run_command("-", input: input) == CommandResult { stdout, stderr: warning }
+  })
+}
+
 test "a header alone adds the columns and changes no figure" with scenarios {
   stdout = """
     name            weight  original  fractional  final  min  max  at
