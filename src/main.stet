@@ -47,6 +47,13 @@ fn print_reconciled(bytes: [u8], limit_bytes: [u8]?) -> u8 {
   // A malformed file gets no figures at all.
   claim if not reconciled_table(bytes, limit_bytes) returns _ { result == 1 and io.printed() == "" }
 
+  // An accepted file gets one line on standard error if its limits are ignored, and otherwise none.
+  // There's one more if its table can't be written.
+  claim never uses Stderr
+  claim if result != 1 {
+    Log.line.calls.size == Int(limit_bytes is none and sheet.heads_limits(bytes)) + Int(result == 3)
+  }
+
   output = reconciled_table(bytes, limit_bytes) catch malformed {
     prefix = if malformed.is_in_limits { "limits " } else { "" }
     for (line, mistake) in malformed.mistakes {

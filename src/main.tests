@@ -511,6 +511,52 @@ fn untidy_csv(rows: [List<Text>], edit rng: random.Rng) -> Text {
   file
 }
 
+// The last three only look like a limit's heading.
+table Heading | text: Str {
+  min         | "min"
+  max         | "max"
+  loud_min    | "MIN"
+  spaced_max  | "\u{A0}Max "
+  minimum     | "minimum"
+  max_units   | "max units"
+  both        | "min/max"
+}
+
+type Headings = List<Heading> where it.size <= 4
+
+test "standard error has the warning just when an accepted file's min and max are ignored" (
+  headings: Headings,
+  seed: u64,
+) with scenarios {
+  var rng = random.new(seed)
+  (has_limits, is_accepted) = (rng.below(4) == 0, rng.below(4) > 0)
+  rows: List<List<Text>> = [
+    ["name", "parent", "forecast", "weight"],
+    ["min", "", "5", "1"],
+    ["max", if is_accepted { "min" } else { "Hull" }, "3", "1"],
+  ]
+  notes: List<Text> = ["", "2", "90%", "min", "max"]
+  wider = List.filled_by(rows.size, at => {
+    rows[at] + headings.map(heading => "{if at == 0 { heading.text } else { notes[rng.below(5)] }}")
+  })
+
+  is_ignored = not has_limits
+    and headings.any(heading => heading is :min | :loud_min)
+    and headings.any(heading => heading is :max | :spaced_max)
+  (file, arguments) =
+    (untidy_csv(wider, edit rng), if has_limits { "- --limits l.csv" } else { "-" })
+  with_tool(() => {
+    write_file("l.csv", "name,min,max\n")
+    ended = run_command(arguments, input: file)
+    if is_accepted {
+      stdout = run_command(arguments, input: rows.map(row => row.join(",")).join("\n")).stdout
+      expect ended == CommandResult { stdout, stderr: if is_ignored { warning } else { "" } }
+    } else {
+      expect ended.exit_code == 1 and not ended.stderr.contains("warning")
+    }
+  })
+}
+
 // An entry with no limits may be left out.
 fn untidy_limits(rows: [Row], edit rng: random.Rng) -> Text {
   var cells: List<List<Text>> = [["name", "MIN", "Max"]]

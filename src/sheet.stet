@@ -232,6 +232,13 @@ spec fn is_read_whole<T: Record>(records: [T], bytes: [u8]) -> Bool {
   are_records_of(records, rows) and every row in rows { hides_no_rows(row, rows[0].size) }
 }
 
+// The header has both a `min` and a `max`.
+pub spec fn heads_limits(bytes: [u8]) -> Bool {
+  some(text) = bytes.utf8() else return false
+  rows = filled_rows(csv.without_bom(without_spaces_around_quotes(text), true))
+  rows.size > 0 and names_in(rows[0]).has("min") and names_in(rows[0]).has("max")
+}
+
 pub fn read_entries(bytes: [u8]) -> List<Entry> {
   claim if succeeds { is_read_whole(result, bytes) }
 
