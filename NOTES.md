@@ -26,11 +26,14 @@
    the rows of a limits file, with the same exception.
 8. Every figure, fractional and final, is within its limits. No limit is ever ignored or loosened.
 9. Well-formed limits are refused only if no figures could keep them all.
-10. Without `--limits`, every file gets the same output and exit code as before there were limits,
-    as fast.
+10. Without `--limits`, every file gets the same standard output and exit code as before there were
+    limits, as fast.
 11. A percentage is always of that entry's own original forecast, however the figures move.
-12. Files with no percentage get the same output and exit code as before there were percentages, as
-    fast.
+12. Files with no percentage get the same standard output and exit code as before there were
+    percentages, as fast.
+13. A run that prints its whole table puts nothing on standard error but the warning that `min` and
+    `max` are ignored. That's given once, just when there's no `--limits`, the file is accepted and
+    its header has both columns.
 
 ## Other rules
 - A file is malformed if any cell, even in the header, has both a line break and at least as many
@@ -69,6 +72,7 @@
 - A limits file is read by the same rules as a forecast file, but may have no rows below its header.
   Both files are read before either is judged, so one that can't be read gives exit code 2 even if
   the other has mistakes. Giving `--limits` twice is a wrong command line.
+- The warning comes before the table, so it's given even if the table is cut short, as by `| head`.
 - A limit goes by its value, so `400e-1`, `-0` and `-0%` are limits. A `min` above its `max` is a
   bad row if both are in units or both are percentages. Percentages are compared exactly as they're
   written, whatever they'd come to.

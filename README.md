@@ -89,6 +89,11 @@ both.
   (see below). An empty one is no limit, and equal ones fix the figure. A `min` can't be above its
   `max`.
 
+Without `--limits`, no limits are kept. If the forecast file's header has both `min` and `max`,
+whatever their cells hold, you still get the table and exit code 0, with this on standard error:
+
+    reconcile: warning: the columns min and max are ignored without --limits
+
 Limits that can't all be kept are refused. An entry needs at least its `min` and the sum of what its
 children need. It allows at most its `max` and, if it has children, the sum of what they allow. Each
 entry that needs more than it allows, and has no such clash below it, is reported at its own line:
@@ -169,6 +174,9 @@ pipe or a lack of memory:
   of them its final figure equals.
 - **Printing** (`print_reconciled`). A file that's refused gets exit code 1 and nothing on standard
   output. Any other gets the whole table, or else exit code 3.
+- **The warning** (`print_reconciled`). A run that prints its whole table logs one line on standard
+  error if there's no `--limits` and the header has both `min` and `max`, and otherwise nothing.
+  That line's words are only tested.
 
 These are **checked on every run**. If a check fails, the program stops with code 101 and no figures:
 - **The best fit.** Each fractional figure is within 10^-18 of a unit of the exact best fit for your

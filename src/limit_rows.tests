@@ -14,7 +14,10 @@ const forecasts = """
   """
 
 fn linked(forecast_file: Str, rows: Str) -> Limits {
-  link(hierarchy.link(sheet.read_entries(forecast_file)), sheet.read_limits("name,min,max\n{rows}"))
+  link(
+    hierarchy.link(sheet.read_entries(forecast_file).entries),
+    sheet.read_limits("name,min,max\n{rows}"),
+  )
 }
 
 fn messages_for(rows: Str) -> List<Text> {

@@ -22,15 +22,31 @@ data Options {
 
 Options is cli.Cli { file as "FILE", limits as "--limits LIMITS" }
 
-fn reconciled_table(bytes: [u8], limit_bytes: [u8]? = none) -> Text uses nothing {
-  input = hierarchy.link(sheet.read_entries(bytes))
-  some(limits_file) =
-    limit_bytes else return report.table_of(input, none, reconcile.reconcile(input))
+// A table ignores limits if the forecast file has columns for them, and there's no limits file.
+data Table { text: Text, ignores_limits: Bool }
+
+fn reconciled_table(bytes: [u8], limit_bytes: [u8]? = none) -> Table uses nothing {
+  claim if succeeds {
+    result.ignores_limits == (limit_bytes is none and sheet.heads_limits(bytes))
+  }
+
+  // The hierarchy copies the entries, so this block frees the file's before the solver runs.
+  (input, has_limit_columns) = {
+    forecasts = sheet.read_entries(bytes)
+    (hierarchy.link(forecasts.entries), forecasts.has_limit_columns)
+  }
+
+  some(limits_file) = limit_bytes else {
+    text = report.table_of(input, none, reconcile.reconcile(input))
+    return Table { text, ignores_limits: has_limit_columns }
+  }
+
   limits = limit_rows.link(input, sheet.read_limits(limits_file)) catch malformed {
     fail Malformed { ..malformed, is_in_limits: true }
   }
 
-  report.table_of(input, limits, reconcile.reconcile(input, limits))
+  text = report.table_of(input, limits, reconcile.reconcile(input, limits))
+  Table { text, ignores_limits: false }
 }
 
 // Prints the message on standard error, with any control characters escaped, and returns the code.
@@ -41,7 +57,7 @@ fn report_error(exit_code: u8, message: Str) -> u8 {
 // Prints the table, or else a file's mistakes, and returns the exit code.
 fn print_reconciled(bytes: [u8], limit_bytes: [u8]?) -> u8 {
   claim if reconciled_table(bytes, limit_bytes) returns output {
-    result == 3 or result == 0 and io.printed() == output
+    result == 3 or result == 0 and io.printed() == output.text
   }
 
   // A malformed file gets no figures at all.
@@ -63,7 +79,12 @@ fn print_reconciled(bytes: [u8], limit_bytes: [u8]?) -> u8 {
     return 1
   }
 
-  io.with_stdout(add => add(output)) catch e {
+  // This comes first, since a pipe that closes early ends the program.
+  if output.ignores_limits {
+    Log.line("reconcile: warning: the columns min and max are ignored without --limits")
+  }
+
+  io.with_stdout(add => add(output.text)) catch e {
     return report_error(3, "the output is incomplete: {e}")
   }
 

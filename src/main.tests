@@ -274,6 +274,15 @@ test "the warning comes once, however min and max are headed and filled" with sc
   })
 }
 
+test "the warning isn't lost if the table's reader goes away" with scenarios {
+  with_tool(() => {
+    write_file("in", "name,parent,forecast,weight,min,max\nAll,,1,1,,\n")
+    process = start_command("in")
+    process.close_output()
+    expect process.wait_for_exit(1m) == 141 and process.stderr() == warning
+  })
+}
+
 test "a header alone adds the columns and changes no figure" with scenarios {
   stdout = """
     name            weight  original  fractional  final  min  max  at
@@ -458,7 +467,7 @@ test "damaged input is reconciled or refused, without a panic or a hang" (
   if new_byte is some(byte) { input[index] = byte } else { input.truncate(index) }
   _ = tasks.isolated(
     limits: tasks.Limits { cpu: :total(1s), memory: 1 << 28 },
-    () => reconciled_table(input).size catch _ { 0 },
+    () => reconciled_table(input).text.size catch _ { 0 },
   )
 }
 
@@ -611,7 +620,7 @@ fn expect_the_models_table(rows: [Row], seed: u64, has_limits: Bool = false) {
     (2 * level, "n{at} {given} {fractional} {finals[at]}{limit}")
   })
 
-  printed = reconciled_table(file, limits_file)
+  printed = reconciled_table(file, limits_file).text
   expect printed.lines()[1..].map(line => (line.skip(0, " "), line.words().list().join(" ")))
     == expected
 }

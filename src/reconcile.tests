@@ -1,7 +1,7 @@
 import ./sheet
 
 fn linked(rows: Str) -> Hierarchy {
-  hierarchy.link(sheet.read_entries("name,parent,forecast,weight\n{rows}"))
+  hierarchy.link(sheet.read_entries("name,parent,forecast,weight\n{rows}").entries)
 }
 
 fn final_figures(rows: Str) -> Text {

@@ -1,7 +1,7 @@
 import ./sheet
 
 fn table_for(rows: Str) -> List<Text> {
-  input = hierarchy.link(sheet.read_entries("name,parent,forecast,weight\n{rows}"))
+  input = hierarchy.link(sheet.read_entries("name,parent,forecast,weight\n{rows}").entries)
   table_of(input, none, reconcile.reconcile(input)).lines().map(line => "{line}")
 }
 

@@ -10,6 +10,8 @@ pub type Weight = Number where it.digits.sign() > 0
 // A store, a region or the company. Only the company has no parent.
 pub data Entry { line: Size, name: Text, parent: Text?, forecast: Number, weight: Weight }
 
+pub data Forecasts { entries: List<Entry>, has_limit_columns: Bool }
+
 pub data LimitRow { line: Size, name: Text, min: Bound?, max: Bound? }
 
 const entry_columns: List<Text> = ["name", "parent", "forecast", "weight"]
@@ -223,9 +225,13 @@ fn without_spaces_around_quotes(text: Str) -> Text {
   csv.repair(text, ',', csv.Leniency { trim_around_quotes: true })
 }
 
+spec fn rows_in(bytes: [u8]) -> [List<List<u8>>] {
+  some(text) = bytes.utf8() else return []
+  filled_rows(csv.without_bom(without_spaces_around_quotes(text), true))
+}
+
 spec fn is_read_whole<T: Record>(records: [T], bytes: [u8]) -> Bool {
-  some(text) = bytes.utf8() else return false
-  rows = filled_rows(csv.without_bom(without_spaces_around_quotes(text), true))
+  rows = rows_in(bytes)
 
   // No row is skipped, unless it's blank, and the reading doesn't stop early. No cell of several
   // lines has a whole row's commas, in the header or below it.
@@ -234,27 +240,30 @@ spec fn is_read_whole<T: Record>(records: [T], bytes: [u8]) -> Bool {
 
 // The header has both a `min` and a `max`.
 pub spec fn heads_limits(bytes: [u8]) -> Bool {
-  some(text) = bytes.utf8() else return false
-  rows = filled_rows(csv.without_bom(without_spaces_around_quotes(text), true))
+  rows = rows_in(bytes)
   rows.size > 0 and names_in(rows[0]).has("min") and names_in(rows[0]).has("max")
 }
 
-pub fn read_entries(bytes: [u8]) -> List<Entry> {
-  claim if succeeds { is_read_whole(result, bytes) }
+pub fn read_entries(bytes: [u8]) -> Forecasts {
+  claim if succeeds { is_read_whole(result.entries, bytes) }
+  claim if succeeds { result.has_limit_columns == heads_limits(bytes) }
 
-  read_records<Entry>(bytes, entry_columns)
+  (header, entries) = read_records<Entry>(bytes, entry_columns)
+  Forecasts { entries, has_limit_columns: header.has("min") and header.has("max") }
 }
 
 pub fn read_limits(bytes: [u8]) -> List<LimitRow> {
   claim if succeeds { is_read_whole(result, bytes) }
 
-  read_records<LimitRow>(bytes, limit_columns)
+  read_records<LimitRow>(bytes, limit_columns).1
 }
 
-// Returns the records in the file's order, or fails with a mistake for each row that has any.
-fn read_records<T: Record + Owned>(bytes: [u8], columns: [Text]) -> List<T> {
+// Returns the columns' names and the records in the file's order, or fails with a mistake for each
+// row that has any.
+fn read_records<T: Record + Owned>(bytes: [u8], columns: [Text]) -> (List<Text>, List<T>) {
   proved require columns.size > 0
-  claim if succeeds { is_read_whole(result, bytes) }
+  claim if succeeds { is_read_whole(result.1, bytes) }
+  claim if succeeds { bytes_of(result.0) == names_in(rows_in(bytes)[0]) }
 
   text = bytes.utf8() else fail Malformed { mistakes: [(first_invalid_line(bytes), :not_utf8)] }
   strict = without_spaces_around_quotes(text)
@@ -262,7 +271,7 @@ fn read_records<T: Record + Owned>(bytes: [u8], columns: [Text]) -> List<T> {
 
   // `csv.named_reader` would take a blank row for the header, or refuse it for its length.
   var reader = csv.reader(strict, ',')
-  var records = List<T>(), found = List<(Size, Mistake)>()
+  var header = List<Text>(), records = List<T>(), found = List<(Size, Mistake)>()
   {
     header = read_header(edit reader, columns)
     for column in columns {
@@ -298,7 +307,7 @@ fn read_records<T: Record + Owned>(bytes: [u8], columns: [Text]) -> List<T> {
   }
 
   if not found.is_empty() { fail Malformed { mistakes: found } }
-  records
+  (header, records)
 }
 
 fn first_invalid_line(bytes: [u8]) -> Size {

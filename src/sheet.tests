@@ -3,7 +3,7 @@ import random
 const header = "name,parent,forecast,weight\n"
 
 fn summary(text: Str) -> List<Text> {
-  read_entries(text).map(entry => {
+  read_entries(text).entries.map(entry => {
     "{entry.line}|{entry.name}|{entry.parent else "-"}|{entry.forecast.decimal()}|{entry.weight.decimal()}"
   })
 }
@@ -73,7 +73,7 @@ test "a cell of several lines is refused once it has as many commas as the heade
   rows[at][4 + each(0..note_count)] = " \"{note}\" "
   text = rows.map(row => row.join(",")).join(end)
   if comma_count < 3 + note_count {
-    expect read_entries(text).map(entry => entry.name) == ["a", "b"]
+    expect read_entries(text).entries.map(entry => entry.name) == ["a", "b"]
   } else {
     expect mistakes_in(text) == [(at + 1, :may_hide_rows)]
   }
