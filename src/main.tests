@@ -364,16 +364,27 @@ test "of a negative forecast, a min holds nothing back and a max is refused" wit
       B        1        30     25.0000     25    -    -   -
 
     """
-  (row, message) = each(
-    ("A,90%,110%", "a min of -9, which is above its max of -11"),
-    ("A,,110%", "a max of -11, but the entries below it need at least 0"),
-    ("A,,1%", "a max of -1, but the entries below it need at least 0"),
-  )
+  row = each("A,90%,110%", "A,,110%", "A,,1%", "A,5,110%")
+  message = "a forecast of -10, so its max is below zero: give it in units"
   with_tool(() => {
     write_file("in", "{header}All,,20,1\nA,All,-10,1\nB,All,30,1\n")
     expect run_command("in --limits -", input: "name,min,max\nA,90%,") == CommandResult { stdout }
     expect run_command("in --limits -", input: "name,min,max\n{row}")
       == CommandResult { exit_code: 1, stderr: "reconcile: limits line 2: \"A\" has {message}\n" }
+  })
+}
+
+const slow_sellers = "{header}All,,100,1\nA,All,100,1\nC,All,2.5,1\nD,All,-10,1\n"
+
+test "a max below zero is blamed on the forecast, unless its row is a bad one" with scenarios {
+  (rows, message) = each(
+    ("D,,110%\n", "2: \"D\" has a forecast of -10, so its max is below zero: give it in units"),
+    ("C,90%,110%\nD,110%,90%\n", "3: the min 110% is above the max 90%"),
+  )
+  with_tool(() => {
+    write_file("in", slow_sellers)
+    expect run_command("in --limits -", input: "name,min,max\n{rows}")
+      == CommandResult { exit_code: 1, stderr: "reconcile: limits line {message}\n" }
   })
 }
 
