@@ -76,6 +76,16 @@ spec fn is_witness(entries: [Entry], rows: [LimitRow], figures: [Int], parts: In
     and (parts == 1 or every row in rows { not has_percentage(row) })
 }
 
+// A mistake only speaks of the entries below one that has some.
+spec fn is_true_of_shape(mistake: Mistake, input: Hierarchy) -> Bool {
+  match mistake {
+    :max_too_low(name, _, _) | :min_too_high(name, _, _) => any at, entry in input.entries {
+      entry.name == name and not input.tree.is_store(at)
+    }
+    else => true
+  }
+}
+
 // `named` has the numbers of the first rows' entries, which are all different.
 spec fn are_named(named: [Int], entries: [Entry], rows: [LimitRow]) -> Bool {
   named.size <= rows.size and every at in 0..named.size {
@@ -209,6 +219,11 @@ pub fn link(input: Hierarchy, rows: [LimitRow]) -> Limits {
         succeeds
       }
     }
+  }
+
+  // A store is never said to have entries below it.
+  claim if fails Malformed { mistakes, .. } {
+    every found in mistakes { is_true_of_shape(found.1, input) }
   }
 
   named = find_entries(input.entries, rows)

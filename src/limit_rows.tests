@@ -1,5 +1,6 @@
 import random
 import ./helpers { ChildCount, tree_of }
+import ./model
 
 const forecasts = """
   name,parent,forecast,weight
@@ -20,8 +21,8 @@ fn linked(forecast_file: Str, rows: Str) -> Limits {
   )
 }
 
-fn messages_for(rows: Str) -> List<Text> {
-  _ = linked(forecasts, rows) catch e {
+fn messages_for(rows: Str, forecast_file: Str = forecasts) -> List<Text> {
+  _ = linked(forecast_file, rows) catch e {
     return e.mistakes.map(((line, mistake)) => "{line}: {mistake.message()}")
   }
 
@@ -112,4 +113,41 @@ test "limits are refused just when no figures could keep them" (counts: FewCount
 
   is_accepted = (linked(file, rows).size == ends.size) catch _ { false }
   expect is_accepted == not possible_figures(shape, ends, 0).is_empty()
+}
+
+// Many forecasts are negative or slow, and many pairs of percentages are close together.
+fn random_listed(parent: Int?, edit rng: random.Rng) -> model.Listed {
+  (units, percent) = (rng.below(5), 100 * rng.below(12))
+  model.Listed {
+    parent,
+    forecast: if rng.below(8) == 0 { -rng.below(30) } else { rng.below(60) },
+    min: match rng.below(4) {
+      0 => :units(units)
+      1 => :percent(percent)
+      else => none
+    },
+    max: match rng.below(4) {
+      0 => :units(units + rng.below(4))
+      1 => :percent(percent + 100 * rng.below(4))
+      else => none
+    },
+  }
+}
+
+test "a refusal gives the model's reasons, at the model's lines" (seed: u64) {
+  var rng = random.new(seed)
+  for _ in 0..20 {
+    listed = List.filled_by(1 + rng.below(6), at => {
+      random_listed(if at == 0 { none } else { rng.below(at) }, edit rng)
+    })
+
+    var file = "name,parent,forecast,weight\n", rows = ""
+    for at, entry in listed {
+      file += "n{at},{entry.parent.map(above => "n{above}") else ""},{entry.forecast}e-1,1\n"
+      rows += "n{at},{entry.min?.cell() else ""},{entry.max?.cell() else ""}\n"
+    }
+
+    expect messages_for(rows, file)
+      == model.refusals(listed).map(((at, reason)) => "{at + 2}: \"n{at}\" has {reason}")
+  }
 }

@@ -1,5 +1,5 @@
-// The figures as SPEC.md, README.md and NOTES.md word them, slowly and in exact fractions. It uses
-// none of the program.
+// The figures and the refusals of limits as SPEC.md, README.md and NOTES.md word them, slowly and
+// in exact fractions. It uses none of the program.
 //
 // For each choice of stores to leave at zero, and of entries to put at their min or their max, it
 // solves the normal equations for the others. Of the answers that have no negative store and keep
@@ -150,6 +150,71 @@ pub fn units_for(percent: Int, forecast: Int, is_min: Bool) -> Int {
   while is_min and units * 10_000 < percent * forecast { units += 1 }
   while not is_min and units * 10_000 > percent * forecast { units -= 1 }
   units
+}
+
+// A limit as it's written. A percentage is in tenths.
+pub type Written = units(Int) | percent(Int)
+
+pub fn Written.cell(self) -> Text {
+  match self {
+    :units(units) => "{units}"
+    :percent(tenths) => "{tenths}e-1%"
+  }
+}
+
+fn Written.in_units(self, forecast: Int, is_min: Bool) -> Int {
+  match self {
+    :units(units) => units
+    :percent(tenths) => units_for(tenths, forecast, is_min)
+  }
+}
+
+// An entry and its row of limits, which isn't a bad one. The forecast is in tenths.
+pub data Listed { parent: Int?, forecast: Int, min: Written?, max: Written? }
+
+fn Listed.low(self) -> Int? { @min?.in_units(@forecast, is_min: true) }
+fn Listed.high(self) -> Int? { @max?.in_units(@forecast, is_min: false) }
+
+fn Listed.row_refusal(self) -> Text? {
+  (high, forecast) = (try @high(), plain(Integer.from_int(@forecast), -1))
+  if high < 0 {
+    return "a forecast of {forecast}, so its max is below zero: give it in units"
+  }
+
+  low = try @low()
+  if low > high { "a min of {low}, which is above its max of {high}" } else { none }
+}
+
+// Returns what the entry needs and what it allows, and adds the lowest clashes to `found`.
+fn room_of(listed: [Listed], at: Int, edit found: List<(Int, Text)>) -> (Int, Int?) {
+  found_before = found.size
+  children = List.filled_by(listed.size, i => i).filter(i => listed[i].parent == at)
+  below = children.map(child => room_of(listed, child, edit found))
+  needed = below.sum(room => room.0)
+  has_no_end = below.is_empty() or below.any(room => room.1 is none)
+  allowed: Int? = if has_no_end { none } else { below.filter_map(room => room.1).sum() }
+
+  (low, high) = (listed[at].low() else 0, listed[at].high())
+  if not children.is_empty() and found.size == found_before {
+    if high is some(most) and most < needed {
+      found.push((at, "a max of {most}, but the entries below it need at least {needed}"))
+    } else if allowed is some(most) and most < low {
+      found.push((at, "a min of {low}, but the entries below it allow at most {most}"))
+    }
+  }
+
+  (max(low, needed), [high, allowed].filter_map(end => end).min())
+}
+
+// Returns each entry whose limits are refused, and what it's said to have. The company is first.
+pub fn refusals(listed: [Listed]) -> List<(Int, Text)> {
+  var found = List<(Int, Text)>()
+  for at, entry in listed {
+    if entry.row_refusal() is some(reason) { found.push((at, reason)) }
+  }
+
+  if found.is_empty() { _ = room_of(listed, 0, edit found) }
+  found.sorted()
 }
 
 // Returns `numerator / denominator` in units of 10^-places. A half goes up.
