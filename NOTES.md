@@ -34,6 +34,8 @@
 13. A run that prints its whole table puts nothing on standard error but the warning that `min` and
     `max` are ignored. That's given once, just when there's no `--limits`, the file is accepted and
     its header has both columns.
+14. What a refusal of my limits says about an entry is true. A store is never said to have entries
+    below it.
 
 ## Other rules
 - A file is malformed if any cell, even in the header, has both a line break and at least as many
@@ -79,6 +81,4 @@
 - A row with neither limit still has to name an entry that no other row names. An unknown name is
   reported as unknown on each row that has it, and not as repeated.
 - The limit that a percentage stands for is the rounded one, for the fractional figures too.
-- A `max` that comes to less than zero, and isn't below its `min`, is a clash. Even for a store, the
-  message is the usual one, and ends "the entries below it need at least 0".
 - `at` only looks at the limits that are given. A store at zero with no `min` shows `-`.

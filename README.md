@@ -101,7 +101,7 @@ entry that needs more than it allows, and has no such clash below it, is reporte
     reconcile: limits line 2: "North" has a max of 500, but the entries below it need at least 520
 
 The forecast file's mistakes come first, then the limits file's bad rows, then its unknown or
-repeated names, then rows with a percentage whose `min` comes to more than their `max`, and then
+repeated names, then rows whose `max` comes to less than zero or less than their `min`, and then
 clashes. Each stage only runs if those before it found nothing.
 
 With up to ten levels and limits on every entry, 100,000 stores take 1 to 4 seconds, in files of up
@@ -142,9 +142,12 @@ Two percentages in the wrong order are a bad row. Any other row whose `min` come
 
     reconcile: limits line 3: "Leeds" has a min of 369, which is above its max of 300
 
-That includes a row with no whole number in its range, such as 90% to 110% of 2.5. A percentage of a
-negative forecast can come to less than zero. Such a `min` holds nothing back, and such a `max` is
-refused, since no figure is below zero. Give those entries their limits in units.
+That includes a row with no whole number in its range, such as 90% to 110% of 2.5.
+
+A percentage of a negative forecast is taken as it comes, so 90% of -10 is -9. A `min` below zero
+holds nothing back. A `max` below zero is refused whatever its `min`, since no figure can keep it:
+
+    reconcile: limits line 2: "D" has a forecast of -10, so its max is below zero: give it in units
 
 ## What's proved, and what isn't
 These are **proved**, for any file, of a run that isn't cut short by a panic (code 101), a closed
@@ -163,7 +166,8 @@ pipe or a lack of memory:
   loosened.
 - **No false clash** (`limit_rows.link`). Once the rows have been read, and each names a different
   entry, the limits are accepted if any whole figures could keep them all. In a file with no
-  percentage, it's enough that fractional figures could.
+  percentage, it's enough that fractional figures could. No refusal says that a store has
+  entries below it.
 - **The figures** (`reconcile`). Every parent is exactly the sum of its children, before and after
   rounding. Each final figure is its fractional figure rounded up or down. Without limits, no figure
   is below zero. With limits, that's checked on every run (see below). The solver's search ends

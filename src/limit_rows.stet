@@ -3,10 +3,12 @@
 import big { Integer }
 import ./bounds { Bound, Side }
 import ./hierarchy { Hierarchy }
-import ./limits { Limit, Limits, is_possible, keeps_limits, limit_of, range_below, ranges_of }
+import ./limits {
+  Limit, Limits, are_in_order, is_possible, keeps_limits, limit_of, range_below, ranges_of,
+}
 import ./mistakes { Malformed, Mistake }
 import ./number { Number }
-import ./problem { is_allowed }
+import ./problem { is_allowed, none_is_negative }
 import ./sheet { Entry, LimitRow }
 import ./tree { Tree }
 
@@ -77,12 +79,11 @@ spec fn is_witness(entries: [Entry], rows: [LimitRow], figures: [Int], parts: In
 }
 
 // A mistake only speaks of the entries below one that has some.
-spec fn is_true_of_shape(mistake: Mistake, input: Hierarchy) -> Bool {
-  match mistake {
-    :max_too_low(name, _, _) | :min_too_high(name, _, _) => any at, entry in input.entries {
-      entry.name == name and not input.tree.is_store(at)
+spec fn are_true_of_shape(mistakes: [(Size, Mistake)], input: Hierarchy) -> Bool {
+  every found in mistakes {
+    if found.1 is :max_too_low(name, _, _) | :min_too_high(name, _, _) {
+      any at, entry in input.entries { entry.name == name and not input.tree.is_store(at) }
     }
-    else => true
   }
 }
 
@@ -142,6 +143,7 @@ fn limit_in_units(row: LimitRow, forecast: Number) -> Limit {
   claim every figure: Int {
     every parts: Int {
       if (parts == 1 or parts > 0 and not has_percentage(row))
+          and figure >= 0
           and keeps_row(row, forecast, figure, parts) {
         succeeds and result.is_kept_by(figure, parts)
       }
@@ -149,6 +151,7 @@ fn limit_in_units(row: LimitRow, forecast: Number) -> Limit {
   }
 
   (low, high) = (row.min?.in_units(:min, forecast), row.max?.in_units(:max, forecast))
+  if not are_in_order(Integer.from_int(0), high) { fail Mistake.max_below_zero(row.name, forecast) }
   if low is some(least) and high is some(most) and least.compare(most) > 0 {
     fail Mistake.min_comes_above_max(row.name, least, most)
   }
@@ -222,8 +225,14 @@ pub fn link(input: Hierarchy, rows: [LimitRow]) -> Limits {
   }
 
   // A store is never said to have entries below it.
-  claim if fails Malformed { mistakes, .. } {
-    every found in mistakes { is_true_of_shape(found.1, input) }
+  claim if fails Malformed { mistakes, .. } { are_true_of_shape(mistakes, input) }
+
+  prove every figures: [Int] {
+    if is_allowed(input.tree, figures) {
+      every entry in 0..figures.size { figures[entry] >= 0 }
+    }
+  } by {
+    none_is_negative(input.tree, figures, 0)
   }
 
   named = find_entries(input.entries, rows)
@@ -237,7 +246,7 @@ pub fn link(input: Hierarchy, rows: [LimitRow]) -> Limits {
 
     invariant every figures: [Int] {
       every parts: Int {
-        if is_witness(input.entries, rows, figures, parts) {
+        if is_allowed(input.tree, figures) and is_witness(input.entries, rows, figures, parts) {
           found.is_empty() and keeps_limits(linked, figures, parts)
         }
       }

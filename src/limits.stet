@@ -4,8 +4,9 @@ import ./problem { is_allowed }
 import ./tree { Tree }
 
 // Both ends are in whole units, and none is no limit. A percentage of a negative forecast can put
-// either below zero.
-pub data Limit { min: Integer?, max: Integer? } where are_in_order(min, max)
+// the min below zero. No figure could keep such a max, so a store's limits never clash.
+pub data Limit { min: Integer?, max: Integer? }
+  where are_in_order(min, max), are_in_order(Integer.from_int(0), max)
 
 // The key is an entry's number in the tree.
 pub type Limits = Map<Int, Limit>
@@ -67,6 +68,7 @@ pub spec fn are_in(ranges: [Range], figures: [Int], parts: Int, first: Int) -> B
 // Returns the sum of the children's ranges. A store needs 0 and allows any amount.
 pub fn range_below(tree: Tree, ranges: [Range], entry: Int) -> Range {
   require ranges.size == tree.size() and 0 <= entry < tree.size()
+  claim if tree.is_store(entry) { result.least.value() == 0 and result.most is none }
   claim every figures: [Int] {
     every parts: Int {
       if is_allowed(tree, figures) and are_in(ranges, figures, parts, entry + 1) {
