@@ -70,9 +70,10 @@ test "only the lowest clashes are reported, in the file's order" {
 }
 
 test "a row with no whole number between its percentages is refused" {
+  reason = "no whole number is between its percentages: give its limits in units"
   expect messages_for("York,110%,190%\nLeeds,1%,199%\nAll,50%,50%") == [
-    "2: \"York\" has a min of 2, which is above its max of 1",
-    "4: \"All\" has a min of 1, which is above its max of 0",
+    "2: \"York\" has a forecast of 1, so {reason}",
+    "4: \"All\" has a forecast of 1, so {reason}",
   ]
 }
 

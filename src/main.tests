@@ -388,6 +388,42 @@ test "a max below zero is blamed on the forecast, unless its row is a bad one" w
   })
 }
 
+test "each row that no figure could keep gets its own cause, before any clashes" with scenarios {
+  below_zero = "so its max is below zero: give it in units"
+  no_whole = "so no whole number is between its percentages: give its limits in units"
+  (forecasts, rows, messages) = each(
+    (
+      slow_sellers,
+      "D,90%,110%\nC,90%,110%\nA,90%,110%\n",
+      "2: \"D\" has a forecast of -10, {below_zero}\n3: \"C\" has a forecast of 2.5, {no_whole}",
+    ),
+    (
+      "{header}Company,,700,5\nNorth,Company,640.5,2\nLeeds,North,410,1\nYork,North,15e-1,1\n"
+        + "South,Company,-1e1,2\nBath,South,-0.1,1\nTruro,South,12,1\n",
+      "Bath,5,110%\nNorth,100%,100%\nCompany,,10\nLeeds,90%,300\nSouth,,50%\nTruro,11,\n"
+        + "York,90%,110%\n",
+      "2: \"Bath\" has a forecast of -0.1, {below_zero}\n"
+        + "3: \"North\" has a forecast of 640.5, {no_whole}\n"
+        + "5: \"Leeds\" has a min of 369, which is above its max of 300\n"
+        + "6: \"South\" has a forecast of -10, {below_zero}\n"
+        + "8: \"York\" has a forecast of 1.5, {no_whole}",
+    ),
+    // The forecast is shown as the table shows it, with all its places and however long it is.
+    (
+      "{header}All,,2.50,1\nD,All,-1e999,1\n",
+      "All,90%,110%\nD,,1%\n",
+      "2: \"All\" has a forecast of 2.50, {no_whole}\n"
+        + "3: \"D\" has a forecast of -1{"0".repeat(999)}, {below_zero}",
+    ),
+  )
+  stderr = messages.lines().map(message => "reconcile: limits line {message}\n").join("")
+  with_tool(() => {
+    write_file("in", forecasts)
+    expect run_command("in --limits -", input: "name,min,max\n{rows}")
+      == CommandResult { exit_code: 1, stderr }
+  })
+}
+
 test "malformed or clashing limits get their reasons and no figures" with scenarios {
   (rows, messages) = each(
     (
