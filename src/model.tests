@@ -181,6 +181,15 @@ fn Listed.row_refusal(self) -> Text? {
     return "a forecast of {forecast}, so its max is below zero: give it in units"
   }
 
+  if @min is some(:percent(from)) and @max is some(:percent(to)) {
+    for whole in 0..=high {
+      if from * @forecast <= whole * 10_000 <= to * @forecast { return none }
+    }
+
+    reason = "no whole number is between its percentages: give its limits in units"
+    return "a forecast of {forecast}, so {reason}"
+  }
+
   low = try @low()
   if low > high { "a min of {low}, which is above its max of {high}" } else { none }
 }
