@@ -137,12 +137,11 @@ prints
 A percentage stands for a limit in whole units, and then works like any other. A `min` is rounded up
 and a `max` down, so no figure moves further than you allowed: York's 238.95 to 292.05 is 239 to 292.
 
-Two percentages in the wrong order are a bad row. Any other row whose `min` comes to more than its
-`max` is refused too:
+Two percentages in the wrong order are a bad row. Two with no whole number between them are refused
+too, and so is any other row whose `min` comes to more than its `max`:
 
+    reconcile: limits line 2: "C" has a forecast of 2.5, so no whole number is between its percentages: give its limits in units
     reconcile: limits line 3: "Leeds" has a min of 369, which is above its max of 300
-
-That includes a row with no whole number in its range, such as 90% to 110% of 2.5.
 
 A percentage of a negative forecast is taken as it comes, so 90% of -10 is -9. A `min` below zero
 holds nothing back. A `max` below zero is refused whatever its `min`, since no figure can keep it:

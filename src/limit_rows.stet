@@ -153,6 +153,11 @@ fn limit_in_units(row: LimitRow, forecast: Number) -> Limit {
   (low, high) = (row.min?.in_units(:min, forecast), row.max?.in_units(:max, forecast))
   if not are_in_order(Integer.from_int(0), high) { fail Mistake.max_below_zero(row.name, forecast) }
   if low is some(least) and high is some(most) and least.compare(most) > 0 {
+    // Two percentages in the wrong order were a bad row, so it's the rounding that crossed these.
+    if row.min is some(:percent(_)) and row.max is some(:percent(_)) {
+      fail Mistake.no_whole_number(row.name, forecast)
+    }
+
     fail Mistake.min_comes_above_max(row.name, least, most)
   }
 
