@@ -497,6 +497,19 @@ test "a missing file or argument exits with 2" with scenarios {
   })
 }
 
+test "the help offers - as standard input for both files, and never as output" with scenarios {
+  stdout = """
+    usage: reconcile [options] FILE
+    Adjusts store, region and company forecasts as little as possible so that they add up, in whole
+    units and with no store below zero.
+      FILE             CSV with the columns name, parent, forecast and weight, or - for stdin
+      --limits LIMITS  CSV with the columns name, min and max, or - for stdin
+      -h, --help
+
+    """
+  with_tool(() => { expect run_command("--help") == CommandResult { stdout } })
+}
+
 test "a reader that goes away ends the tool with 141" with scenarios {
   with_tool(() => {
     process = start_command("in")
