@@ -15,7 +15,7 @@ import ./sheet
 // units and with no store below zero.
 data Options {
   file: cli.FileOrDash,  // CSV with the columns name, parent, forecast and weight, or - for stdin
-  limits: cli.FileOrDash?,  // CSV with the columns name, min and max
+  limits: cli.FileOrDash?,  // CSV with the columns name, min and max, or - for stdin
 }
   where not (file.file() is none and limits is some(given) and given.file() is none),
     "FILE and LIMITS can't both be -"
@@ -93,9 +93,21 @@ fn print_reconciled(bytes: [u8], limit_bytes: [u8]?) -> u8 {
 
 fn contents_of(file: cli.FileOrDash) -> List<u8> { io.reader_or_stdin(file.path()).read_all() }
 
+// std/cli offers `-` for output too on any option that takes it, but LIMITS is only read.
+fn print_help(lines: [LogLine]) -> u8 {
+  for line in lines {
+    Console.print("{line}".trim_suffix(" (- for standard input or output)"))
+  }
+
+  0
+}
+
 fn main() -> u8 {
   // If `--limits` could be repeated, all but the last file would be ignored.
-  options = cli.read<Options>("reconcile", reject_repeats: true) catch e { return cli.report(e) }
+  options = cli.read<Options>("reconcile", reject_repeats: true, prints_help: false) catch e {
+    return if e.reason is :help { print_help(e.help) } else { cli.report(e) }
+  }
+
   bytes = contents_of(options.file) catch e { return report_error(2, "{e}") }
   some(limits) = options.limits else return print_reconciled(bytes, none)
   limit_bytes = contents_of(limits) catch e { return report_error(2, "{e}") }
