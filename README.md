@@ -54,6 +54,17 @@ A malformed file gets no figures. Its mistakes go to standard error with their l
 code is 1. The code is 2 for a wrong command line or a file that can't be read, and 3 if the table
 can't be written. A pipe that closes early, as with `| head`, ends the program with code 141.
 
+### Slips that give wrong figures
+The program can't tell these from sound files. Each gives **wrong figures with exit code 0** and no
+warning, so check both this file and any limits file for them:
+- Stray quotes can still hide a store or a limit if a row is also short, or if one is in the header.
+- A file that's cut short can be valid. If `Leeds,,350` is cut to `Leeds,,35`, Leeds gets a `max` of
+  35, and the rows after it are lost.
+- A region whose stores are left out counts as a store, and is given units.
+- An unquoted `1,200` is two cells, so a row that's also a cell short is read with the wrong
+  numbers. Under `name,parent,forecast,weight,note`, the row `Leeds,North,1,200,1` has a forecast of
+  1 and a weight of 200. Write `1200`.
+
 ## Limits
 To keep figures within limits, list them in a second file, such as examples/limits.csv:
 
@@ -81,9 +92,9 @@ prints
 When an entry meets a limit, the others are readjusted, above it, beside it and below it. `at` says
 whether the final figure equals its `min`, its `max` or both (`fixed`).
 
-The limits file is read by the forecast file's rules, with the same exception for stray quotes.
-Other columns are ignored, so one sheet can serve as both files. Either file may be `-`, but not
-both.
+The limits file is read by the forecast file's rules, and the same slips can go unnoticed in it (see
+above). Other columns are ignored, so one sheet can serve as both files. Either file may be `-`, but
+not both.
 - `name` is an entry at any level, and may appear once. Entries needn't be listed.
 - `min` and `max` are whole numbers, zero or more, such as `40`, `40.0` or `4e1`, or percentages
   (see below). An empty one is no limit, and equal ones fix the figure. A `min` can't be above its
