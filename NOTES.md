@@ -1,13 +1,7 @@
 # Notes
 
 ## Open questions
-1. **Which way should a percentage go when it isn't a whole number of units?** The ticket doesn't
-   say. A `min` is rounded up and a `max` down, since any other way would loosen a limit (rule 8).
-   So 90% to 110% of 265.5 is 239 to 292. A row with no whole number in its range is then refused,
-   such as 90% to 110% of 2.5, or 100% to 100% of 265.5.
-2. **What should a percentage of a negative forecast mean?** It's taken as it comes: 90% of -10 is
-   -9. Such a `min` is shown and holds nothing back. Such a `max` is refused, since no figure can
-   keep it (rules 2 and 8). So 90% to 110% is refused for any entry with a negative forecast.
+None.
 
 ## Rules that must always hold
 1. The numbers add up: every parent's final figure is exactly the sum of its children's, at every
@@ -25,7 +19,7 @@
    its quotes, and make valid CSV that the rule below doesn't refuse. The same goes for
    the rows of a limits file, with the same exception.
 8. Every figure, fractional and final, is within its limits. No limit is ever ignored or loosened.
-9. Well-formed limits are refused only if no figures could keep them all.
+9. Well-formed limits are refused only if no whole figures could keep them all.
 10. Without `--limits`, every file gets the same standard output and exit code as before there were
     limits, as fast.
 11. A percentage is always of that entry's own original forecast, however the figures move.
@@ -36,6 +30,10 @@
     its header has both columns.
 14. What a refusal of my limits says about an entry is true. A store is never said to have entries
     below it.
+15. A percentage is rounded inward: a `min` up and a `max` down. A range with no whole number in it
+    is refused.
+16. A percentage of a negative forecast is taken as it comes. A `min` below zero is shown and holds
+    nothing back, and a `max` below zero is refused.
 
 ## Other rules
 - A file is malformed if any cell, even in the header, has both a line break and at least as many
@@ -81,4 +79,5 @@
 - A row with neither limit still has to name an entry that no other row names. An unknown name is
   reported as unknown on each row that has it, and not as repeated.
 - The limit that a percentage stands for is the rounded one, for the fractional figures too.
+- A refusal shows a forecast as the table would, so `-1e1` is `-10` and `2.50` stays as it is.
 - `at` only looks at the limits that are given. A store at zero with no `min` shows `-`.

@@ -147,6 +147,7 @@ prints
 
 A percentage stands for a limit in whole units, and then works like any other. A `min` is rounded up
 and a `max` down, so no figure moves further than you allowed: York's 238.95 to 292.05 is 239 to 292.
+That matters most for a slow seller: a `max` of 110% holds a forecast of 0.9 at zero.
 
 Two percentages in the wrong order are a bad row. Two with no whole number between them are refused
 too, and so is any other row whose `min` comes to more than its `max`:
@@ -214,7 +215,8 @@ The rest is **only tested**:
   most, and no quoted cell begins with a comma
 - that a `min` above its `max`, an unknown or repeated name in the limits and limits that clash are
   refused, and which clashes are reported
-- the mistakes' messages, lines and order
+- the mistakes' messages, lines and order, and so that the reasons and numbers in a refusal of
+  limits are true
 - which way each figure is rounded, and who wins a tie
 - the order in which siblings are printed, and lining the cells up, which replaces any control
   characters in a name
@@ -223,5 +225,6 @@ The rest is **only tested**:
 
 The tests compare the printed table with a slow model in exact fractions, on untidy files of up to
 eight entries in any order, with numbers from 10^-20 to 10^26, and of up to six entries with
-limits, in units or percentages. test/large.sh checks the printed rows, sums, rounding and limits
-for files of 100,000 entries or so.
+limits, in units or percentages. They compare the reasons for refusing such limits with the model's
+too. test/large.sh checks the printed rows, sums, rounding and limits for files of 100,000 entries
+or so.

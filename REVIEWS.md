@@ -86,3 +86,10 @@ and no warning. The likeliest is first.
 
 As README.md warns, names match exactly, so `Zürich` with `ü` as one character and as `u` plus an
 accent are two stores that look the same. One weight of 1e-999 among 100,000 stores took 11 seconds.
+
+## 2027-01-07, the owner's decisions
+All eight gaps above are decided, and none is open.
+- 1 and 2: the rounding and the refusals stand (NOTES.md, rules 15 and 16), and the messages now
+  give the forecast as the cause.
+- 5: the table stands, and comes with a warning (rule 13).
+- 3, 4, 6, 7 and 8: the behavior stands, and README.md warns of each.

@@ -374,6 +374,28 @@ test "of a negative forecast, a min holds nothing back and a max is refused" wit
   })
 }
 
+test "percentages are rounded inward, and taken as they come of a negative forecast"
+    with scenarios {
+  stdout = """
+    name  weight  original  fractional  final  min  max     at
+    All        4       120    117.2000    117    -    -      -
+      A        1       100    110.0000    110   90  110    max
+      B        1       5.5      6.0000      6    5    6    max
+      C        1       0.9      0.0000      0    -    0    max
+      D        1       -10      1.2000      1   -9    -      -
+      E        1        -3      0.0000      0    0    0  fixed
+
+    """
+  with_tool(() => {
+    write_file(
+      "in",
+      "{header}All,,120,4\nA,All,100,1\nB,All,5.5,1\nC,All,0.9,1\nD,All,-10,1\nE,All,-3,1\n",
+    )
+    input = "name,min,max\nA,90%,110%\nB,90%,110%\nC,,110%\nD,90%,\nE,0%,0%\n"
+    expect run_command("in --limits -", input: input) == CommandResult { stdout }
+  })
+}
+
 const slow_sellers = "{header}All,,100,1\nA,All,100,1\nC,All,2.5,1\nD,All,-10,1\n"
 
 test "a max below zero is blamed on the forecast, unless its row is a bad one" with scenarios {
