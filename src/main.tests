@@ -29,6 +29,81 @@ test "reads a file or standard input, and prints the table" with scenarios {
   })
 }
 
+test "rows may be in any order, and a tie goes to the first in the file" with scenarios {
+  input = "{header}York,North,4e1,1\nKiosk,North,1,1\nWeb,Company,-3,0.5\nLeeds,North,40.0,1\n"
+    + "North,Company,30,1\nStall,North,10,1\nCompany,,21.25,1\n"
+  stdout = """
+    name       weight  original  fractional  final
+    Company         1     21.25     36.5000     37
+      Web         0.5        -3      0.0000      0
+      North         1        30     36.5000     37
+        York        1        40     18.2500     19
+        Kiosk       1         1      0.0000      0
+        Leeds       1      40.0     18.2500     18
+        Stall       1        10      0.0000      0
+
+    """
+  with_tool(() => {
+    write_file("f.csv", input)
+    expect run_command("f.csv") == CommandResult { stdout }
+  })
+}
+
+test "a deep entry shows its level, and a tiny figure that goes up gets more places"
+    with scenarios {
+  // At each level, a region and a store have half of their parent's forecast.
+  var input = "{header}r0,,0.5,1\n"
+  for level in 1..=18 {
+    half = "{5.pow(level + 1)}e-{level + 1}"
+    input += "r{level},r{level - 1},{half},1\ns{level},r{level - 1},{half},1\n"
+  }
+
+  stdout = """
+    name                                      weight               original  fractional  final
+    r0                                             1                    0.5      0.5000      1
+      r1                                           1                   0.25      0.2500      1
+        r2                                         1                  0.125      0.1250      1
+          r3                                       1                 0.0625      0.0625      1
+            r4                                     1                0.03125      0.0313      1
+              r5                                   1               0.015625      0.0156      1
+                r6                                 1              0.0078125      0.0078      1
+                  r7                               1             0.00390625      0.0039      1
+                    r8                             1            0.001953125      0.0020      1
+                      r9                           1           0.0009765625      0.0010      1
+                        r10                        1          0.00048828125      0.0005      1
+                          r11                      1         0.000244140625      0.0002      1
+                            r12                    1        0.0001220703125      0.0001      1
+                              r13                  1       0.00006103515625      0.0001      1
+                                r14                1      0.000030517578125     0.00003      1
+                                  r15              1     0.0000152587890625     0.00002      1
+                                    r16            1    0.00000762939453125     0.00001      1
+                                    [17] r17       1   0.000003814697265625    0.000004      1
+                                    [18] r18       1  0.0000019073486328125    0.000002      1
+                                    [18] s18       1  0.0000019073486328125      0.0000      0
+                                    [17] s17       1   0.000003814697265625      0.0000      0
+                                    s16            1    0.00000762939453125      0.0000      0
+                                  s15              1     0.0000152587890625      0.0000      0
+                                s14                1      0.000030517578125      0.0000      0
+                              s13                  1       0.00006103515625      0.0001      0
+                            s12                    1        0.0001220703125      0.0001      0
+                          s11                      1         0.000244140625      0.0002      0
+                        s10                        1          0.00048828125      0.0005      0
+                      s9                           1           0.0009765625      0.0010      0
+                    s8                             1            0.001953125      0.0020      0
+                  s7                               1             0.00390625      0.0039      0
+                s6                                 1              0.0078125      0.0078      0
+              s5                                   1               0.015625      0.0156      0
+            s4                                     1                0.03125      0.0313      0
+          s3                                       1                 0.0625      0.0625      0
+        s2                                         1                  0.125      0.1250      0
+      s1                                           1                   0.25      0.2500      0
+
+    """
+  with_tool(() => {
+    expect run_command("-", input: input) == CommandResult { stdout }
+  })
+}
+
 test "a malformed file gets its reasons and no figures" with scenarios {
   (rows, messages) = each(
     ("", "line 1: there are no entries below the header"),
@@ -58,6 +133,25 @@ test "a malformed file gets its reasons and no figures" with scenarios {
     // Only a row's first mistake is reported, and only the first stage that finds any.
     (",,x,0\na,x,1,1\nb,b,1,1", "line 2: the name is empty"),
     ("a,x,1,1\nb,b,1,1", "line 2: the parent \"x\" has no row of its own"),
+    (
+      "Company,,600,1\n,Company,x,0\nLeeds,Company,\"1,200\",1\n\nYork,Company,200,0\n"
+        + "Bath,Nowhere,,1\nHull,Company,1e1000,1\n",
+      """
+        line 3: the name is empty
+        line 4: the forecast "1,200" isn't a number like 1200.5 or 1.2e3 (exponents go to 999)
+        line 6: the weight 0 isn't above zero
+        line 7: the forecast is empty
+        line 8: the forecast "1e1000" isn't a number like 1200.5 or 1.2e3 (exponents go to 999)
+        """,
+    ),
+    (
+      "Company,,600,1\nLeeds,Company,100,1\nYork,company,200,1\nLeeds,Company,300,1\nOnline,,50,1\n",
+      """
+        line 4: the parent "company" has no row of its own
+        line 5: the name "Leeds" is already used on line 3
+        line 6: "Online" has no parent, but "Company" is already the top of the hierarchy
+        """,
+    ),
   )
   stderr = messages.lines().map(message => "reconcile: {message}\n").join("")
   with_tool(() => {
@@ -296,6 +390,21 @@ test "a header alone adds the columns and changes no figure" with scenarios {
   })
 }
 
+test "a header alone adds the columns, from a file too" with scenarios {
+  stdout = """
+    name  weight  original  fractional  final  min  max  at
+    All        1        10     24.0000     24    -    -   -
+      A        1         1      0.0000      0    -    -   -
+      B        2        31     24.0000     24    -    -   -
+
+    """
+  with_tool(() => {
+    write_file("f.csv", "{header}All,,10,1\nA,All,1,1\nB,All,31,2\n")
+    write_file("l.csv", "name,min,max\n")
+    expect run_command("f.csv --limits l.csv") == CommandResult { stdout }
+  })
+}
+
 test "a percentage stands for a limit in units" with scenarios {
   stdout = """
     name        weight  original  fractional  final   min   max     at
@@ -489,10 +598,19 @@ test "malformed or clashing limits get their reasons and no figures" with scenar
 }
 
 test "the forecast file's mistakes keep the limits' from being reported" with scenarios {
-  stderr = "reconcile: line 2: the parents go in a circle: a -> a\n"
+  (rows, limits, messages) = each(
+    ("a,a,1,1", "name\n", "line 2: the parents go in a circle: a -> a"),
+    (
+      "Company,,600,1\nNorth,Leeds,300,1\nLeeds,North,100,1\nYork,North,200,1\nSouth,South,5,1\n",
+      "name,min\nHull,x\n",
+      "line 3: the parents go in a circle: North -> Leeds -> North\n"
+        + "line 6: the parents go in a circle: South -> South",
+    ),
+  )
+  stderr = messages.lines().map(message => "reconcile: {message}\n").join("")
   with_tool(() => {
-    write_file("l.csv", "name\n")
-    expect run_command("- --limits l.csv", input: "{header}a,a,1,1")
+    write_file("l.csv", limits)
+    expect run_command("- --limits l.csv", input: header + rows)
       == CommandResult { exit_code: 1, stderr }
   })
 }
@@ -501,6 +619,10 @@ test "limits that can't be read, or are given wrongly, exit with 2" with scenari
   with_tool(() => {
     expect run_command("- --limits x", input: "malformed")
       == CommandResult { exit_code: 2, stderr: "reconcile: \"x\": no such file or folder\n" }
+
+    write_file("f.csv", "{header}Company,,600,0\n")
+    stderr = "reconcile: \"missing.csv\": no such file or folder\n"
+    expect run_command("f.csv --limits missing.csv") == CommandResult { exit_code: 2, stderr }
 
     write_file("l.csv", "name,min,max\n")
     arguments =
