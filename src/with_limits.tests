@@ -186,7 +186,9 @@ test "one sheet may have percentages, and those of zero fix the figure" with sce
   })
 }
 
-test "of a negative forecast, a min holds nothing back and a max is refused" with scenarios {
+const negative_store = "{header}All,,20,1\nA,All,-10,1\nB,All,30,1\n"
+
+test "a min below zero is shown, and holds nothing back" with scenarios {
   stdout = """
     name  weight  original  fractional  final  min  max  at
     All        1        20     25.0000     25    -    -   -
@@ -194,13 +196,9 @@ test "of a negative forecast, a min holds nothing back and a max is refused" wit
       B        1        30     25.0000     25    -    -   -
 
     """
-  row = each("A,90%,110%", "A,,110%", "A,,1%", "A,5,110%")
-  message = "a forecast of -10, so its max is below zero: give it in units"
   with_tool(() => {
-    write_file("in", "{header}All,,20,1\nA,All,-10,1\nB,All,30,1\n")
+    write_file("in", negative_store)
     expect run_command("in --limits -", input: "name,min,max\nA,90%,") == CommandResult { stdout }
-    expect run_command("in --limits -", input: "name,min,max\n{row}")
-      == CommandResult { exit_code: 1, stderr: "reconcile: limits line 2: \"A\" has {message}\n" }
   })
 }
 
@@ -228,27 +226,26 @@ test "percentages are rounded inward, and taken as they come of a negative forec
 
 const slow_sellers = "{header}All,,100,1\nA,All,100,1\nC,All,2.5,1\nD,All,-10,1\n"
 
-test "a max below zero is blamed on the forecast, unless its row is a bad one" with scenarios {
-  (rows, message) = each(
-    ("D,,110%\n", "2: \"D\" has a forecast of -10, so its max is below zero: give it in units"),
-    ("C,90%,110%\nD,110%,90%\n", "3: the min 110% is above the max 90%"),
-  )
-  with_tool(() => {
-    write_file("in", slow_sellers)
-    expect run_command("in --limits -", input: "name,min,max\n{rows}")
-      == CommandResult { exit_code: 1, stderr: "reconcile: limits line {message}\n" }
-  })
-}
-
 test "each row that no figure could keep gets its own cause, before any clashes" with scenarios {
   below_zero = "so its max is below zero: give it in units"
   no_whole = "so no whole number is between its percentages: give its limits in units"
   (forecasts, rows, messages) = each(
+    // A max below zero is blamed on the forecast, whatever the min is and however small the max.
+    (
+      negative_store,
+      each("A,90%,110%", "A,,110%", "A,,1%", "A,5,110%"),
+      "2: \"A\" has a forecast of -10, {below_zero}",
+    ),
+    (slow_sellers, "D,,110%\n", "2: \"D\" has a forecast of -10, {below_zero}"),
+    // Percentages in the wrong order are a bad row, which is an earlier stage than either cause.
+    (slow_sellers, "C,90%,110%\nD,110%,90%\n", "3: the min 110% is above the max 90%"),
+    // The same percentages get a different cause, or none, from each forecast.
     (
       slow_sellers,
       "D,90%,110%\nC,90%,110%\nA,90%,110%\n",
       "2: \"D\" has a forecast of -10, {below_zero}\n3: \"C\" has a forecast of 2.5, {no_whole}",
     ),
+    // Parents get the same causes as stores. The company's max clashes, and isn't reported yet.
     (
       "{header}Company,,700,5\nNorth,Company,640.5,2\nLeeds,North,410,1\nYork,North,15e-1,1\n"
         + "South,Company,-1e1,2\nBath,South,-0.1,1\nTruro,South,12,1\n",
