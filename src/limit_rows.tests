@@ -1,6 +1,6 @@
 import random
 import ./helpers { ChildCount, tree_of }
-import ./model
+import ./model { Listed, Value, tenths }
 
 const forecasts = """
   name,parent,forecast,weight
@@ -117,19 +117,19 @@ test "limits are refused just when no figures could keep them" (counts: FewCount
 }
 
 // Many forecasts are negative or slow, and many pairs of percentages are close together.
-fn random_listed(parent: Int?, edit rng: random.Rng) -> model.Listed {
+fn random_listed(parent: Int?, edit rng: random.Rng) -> Listed {
   (units, percent) = (rng.below(5), 100 * rng.below(12))
-  model.Listed {
+  Listed {
     parent,
-    forecast: if rng.below(8) == 0 { -rng.below(30) } else { rng.below(60) },
+    forecast: tenths(if rng.below(8) == 0 { -rng.below(30) } else { rng.below(60) }),
     min: match rng.below(4) {
-      0 => :units(units)
-      1 => :percent(percent)
+      0 => :units(Value { digits: units })
+      1 => :percent(tenths(percent))
       else => none
     },
     max: match rng.below(4) {
-      0 => :units(units + rng.below(4))
-      1 => :percent(percent + 100 * rng.below(4))
+      0 => :units(Value { digits: units + rng.below(4) })
+      1 => :percent(tenths(percent + 100 * rng.below(4)))
       else => none
     },
   }
@@ -144,7 +144,8 @@ test "a refusal gives the model's reasons, at the model's lines" (seed: u64) {
 
     var file = "name,parent,forecast,weight\n", rows = ""
     for at, entry in listed {
-      file += "n{at},{entry.parent.map(above => "n{above}") else ""},{entry.forecast}e-1,1\n"
+      parent = entry.parent.map(above => "n{above}") else ""
+      file += "n{at},{parent},{entry.forecast.with_exponent()},{entry.weight.plain()}\n"
       rows += "n{at},{entry.min?.cell() else ""},{entry.max?.cell() else ""}\n"
     }
 

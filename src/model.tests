@@ -143,47 +143,68 @@ fn best_from(nodes: [Node], at: Int, free: [Int], pinned: [(Int, Integer)]) -> F
 // Returns none if no figures could keep the limits.
 pub fn exact_fit(nodes: [Node]) -> Fractions? { best_from(nodes, 0, [], []) }
 
-// Returns the limit that a percentage stands for: the first whole number that keeps it, counting up
-// for a min and down for a max. The percentage and the forecast are in tenths.
-pub fn units_for(percent: Int, forecast: Int, is_min: Bool) -> Int {
-  var units = if is_min { -1000 } else { 1000 }
-  while is_min and units * 10_000 < percent * forecast { units += 1 }
-  while not is_min and units * 10_000 > percent * forecast { units -= 1 }
-  units
-}
+// The number `digits * 10^exponent`.
+pub data Value { digits: Int, exponent: Int = 0 }
 
-// A limit as it's written. A percentage is in tenths.
-pub type Written = units(Int) | percent(Int)
+pub fn Value.plain(self) -> Text { plain(Integer.from_int(@digits), @exponent) }
+pub fn Value.with_exponent(self) -> Text { "{@digits}e{@exponent}" }
+
+fn Value.in_units(self) -> Int { @digits * 10.pow(@exponent) }
+fn Value.in_tenths(self) -> Int { @digits * 10.pow(@exponent + 1) }
+
+pub fn tenths(digits: Int) -> Value { Value { digits, exponent: -1 } }
+
+// A limit as it's written. A percentage, and the forecast that it's of, have one place at most.
+pub type Written = units(Value) | percent(Value)
 
 pub fn Written.cell(self) -> Text {
   match self {
-    :units(units) => "{units}"
-    :percent(tenths) => "{tenths}e-1%"
+    :units(units) => units.plain()
+    :percent(percent) => "{percent.with_exponent()}%"
   }
 }
 
-fn Written.in_units(self, forecast: Int, is_min: Bool) -> Int {
+// Returns the limit that a percentage stands for: the first whole number that keeps it, counting up
+// for a min and down for a max.
+fn units_for(percent: Value, forecast: Value, is_min: Bool) -> Int {
+  product = percent.in_tenths() * forecast.in_tenths()
+  var units = if is_min { -1000 } else { 1000 }
+  while is_min and units * 10_000 < product { units += 1 }
+  while not is_min and units * 10_000 > product { units -= 1 }
+  units
+}
+
+fn Written.in_units(self, forecast: Value, is_min: Bool) -> Int {
   match self {
-    :units(units) => units
-    :percent(tenths) => units_for(tenths, forecast, is_min)
+    :units(units) => units.in_units()
+    :percent(percent) => units_for(percent, forecast, is_min)
   }
 }
 
-// An entry and its row of limits, which isn't a bad one. The forecast is in tenths.
-pub data Listed { parent: Int?, forecast: Int, min: Written?, max: Written? }
+// A drawn entry and its row of limits. In a list of them the company is first, and each other one's
+// parent is the position of an earlier one.
+pub data Listed {
+  parent: Int?,
+  forecast: Value,
+  weight: Value = Value { digits: 1 },
+  min: Written? = none,
+  max: Written? = none,
+}
 
-fn Listed.low(self) -> Int? { @min?.in_units(@forecast, is_min: true) }
-fn Listed.high(self) -> Int? { @max?.in_units(@forecast, is_min: false) }
+pub fn Listed.low(self) -> Int? { @min?.in_units(@forecast, is_min: true) }
+pub fn Listed.high(self) -> Int? { @max?.in_units(@forecast, is_min: false) }
 
 fn Listed.row_refusal(self) -> Text? {
-  (high, forecast) = (try @high(), plain(Integer.from_int(@forecast), -1))
+  (high, forecast) = (try @high(), @forecast.plain())
   if high < 0 {
     return "a forecast of {forecast}, so its max is below zero: give it in units"
   }
 
   if @min is some(:percent(from)) and @max is some(:percent(to)) {
+    (least, most) =
+      (from.in_tenths() * @forecast.in_tenths(), to.in_tenths() * @forecast.in_tenths())
     for whole in 0..=high {
-      if from * @forecast <= whole * 10_000 <= to * @forecast { return none }
+      if least <= whole * 10_000 <= most { return none }
     }
 
     reason = "no whole number is between its percentages: give its limits in units"
@@ -215,7 +236,7 @@ fn room_of(listed: [Listed], at: Int, edit found: List<(Int, Text)>) -> (Int, In
   (max(low, needed), [high, allowed].filter_map(end => end).min())
 }
 
-// Returns each entry whose limits are refused, and what it's said to have. The company is first.
+// Returns each entry whose limits are refused, and what it's said to have. No row may be a bad one.
 pub fn refusals(listed: [Listed]) -> List<(Int, Text)> {
   var found = List<(Int, Text)>()
   for at, entry in listed {
@@ -272,7 +293,7 @@ pub fn finals(nodes: [Node], fit: Fractions) -> List<Integer> {
 }
 
 // Returns `digits * 10^exponent` without an exponent.
-pub fn plain(digits: Integer, exponent: Int) -> Text {
+fn plain(digits: Integer, exponent: Int) -> Text {
   if exponent >= 0 { return "{digits.mul(Integer.from_int(10).pow(exponent))}" }
   parts = digits.abs().div_rem_floor(Integer.from_int(10).pow(-exponent)) else panic("it isn't 0")
   sign = if digits.sign() < 0 { "-" } else { "" }
