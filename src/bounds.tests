@@ -1,4 +1,4 @@
-fn number_of(text: Str) -> Number { number.parse(text) else panic("it's a number") }
+import ./helpers { number_of }
 
 fn percent(text: Str) -> Bound { :percent(number_of(text)) }
 

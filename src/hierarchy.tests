@@ -1,8 +1,8 @@
-import ./number
+import ./helpers { mistakes_of, number_of }
 
 // Each pair is a name and its parent's. The first is on line 2, as it is below a header.
 fn entries_of(pairs: [(Text, Text)]) -> List<Entry> {
-  one = number.parse("1") else panic("that's a number")
+  one = number_of("1")
   List.filled_by(pairs.size, at => {
     (name, parent) = pairs[at]
     Entry {
@@ -16,8 +16,7 @@ fn entries_of(pairs: [(Text, Text)]) -> List<Entry> {
 }
 
 fn mistakes_in(pairs: [(Text, Text)]) -> List<(Size, Mistake)> {
-  _ = link(entries_of(pairs)) catch e { return e.mistakes }
-  []
+  mistakes_of(() => link(entries_of(pairs)))
 }
 
 test "a parent may be listed after its children" {

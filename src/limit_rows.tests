@@ -1,9 +1,8 @@
 import random
-import ./helpers { ChildCount, tree_of }
+import ./helpers { FewCounts, hierarchy_of, mistakes_of, parent_in, tree_of }
 import ./model { Listed, Value, tenths }
 
 const forecasts = """
-  name,parent,forecast,weight
   All,,1,1
   North,All,1,1
   Leeds,North,1,1
@@ -14,19 +13,13 @@ const forecasts = """
   Bath,South,1,1
   """
 
-fn linked(forecast_file: Str, rows: Str) -> Limits {
-  link(
-    hierarchy.link(sheet.read_entries(forecast_file).entries),
-    sheet.read_limits("name,min,max\n{rows}"),
-  )
+fn linked(forecast_rows: Str, rows: Str) -> Limits {
+  link(hierarchy_of(forecast_rows), sheet.read_limits("name,min,max\n{rows}"))
 }
 
-fn messages_for(rows: Str, forecast_file: Str = forecasts) -> List<Text> {
-  _ = linked(forecast_file, rows) catch e {
-    return e.mistakes.map(((line, mistake)) => "{line}: {mistake.message()}")
-  }
-
-  []
+fn messages_for(rows: Str, forecast_rows: Str = forecasts) -> List<Text> {
+  mistakes_of(() => linked(forecast_rows, rows))
+    .map(((line, mistake)) => "{line}: {mistake.message()}")
 }
 
 test "each limit goes to the entry that it names" {
@@ -89,8 +82,6 @@ fn possible_figures(shape: Tree, ends: [(Int?, Int?)], entry: Int) -> List<Int> 
   sums.filter(sum => (ends[entry].0 else 0) <= sum <= (ends[entry].1 else 12))
 }
 
-type FewCounts = List<ChildCount> where it.size <= 6 and it.sum() <= 8
-
 test "limits are refused just when no figures could keep them" (counts: FewCounts, seed: u64) {
   var rng = random.new(seed)
   shape = tree_of([2] + counts)
@@ -105,14 +96,14 @@ test "limits are refused just when no figures could keep them" (counts: FewCount
     )
   })
 
-  var file = "name,parent,forecast,weight\n", rows = ""
+  var forecast_rows = "", rows = ""
   for entry, (low, high) in ends {
-    parent = shape.starts[1..].find_where(end => 0 < entry < end)
-    file += "n{entry},{parent.map(above => "n{above}") else ""},1,1\n"
+    parent = parent_in(shape, entry)
+    forecast_rows += "n{entry},{parent.map(above => "n{above}") else ""},1,1\n"
     rows += "n{entry},{low.map(units => "{units}") else ""},{high.map(units => "{units}") else ""}\n"
   }
 
-  is_accepted = (linked(file, rows).size == ends.size) catch _ { false }
+  is_accepted = (linked(forecast_rows, rows).size == ends.size) catch _ { false }
   expect is_accepted == not possible_figures(shape, ends, 0).is_empty()
 }
 
@@ -142,14 +133,14 @@ test "a refusal gives the model's reasons, at the model's lines" (seed: u64) {
       random_listed(if at == 0 { none } else { rng.below(at) }, edit rng)
     })
 
-    var file = "name,parent,forecast,weight\n", rows = ""
+    var forecast_rows = "", rows = ""
     for at, entry in listed {
       parent = entry.parent.map(above => "n{above}") else ""
-      file += "n{at},{parent},{entry.forecast.with_exponent()},{entry.weight.plain()}\n"
+      forecast_rows += "n{at},{parent},{entry.forecast.with_exponent()},{entry.weight.plain()}\n"
       rows += "n{at},{entry.min?.cell() else ""},{entry.max?.cell() else ""}\n"
     }
 
-    expect messages_for(rows, file)
+    expect messages_for(rows, forecast_rows)
       == model.refusals(listed).map(((at, reason)) => "{at + 2}: \"n{at}\" has {reason}")
   }
 }

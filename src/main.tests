@@ -2,8 +2,8 @@
 // with_limits.tests, and those of the warning are in warning.tests.
 import tasks
 import server/scenarios { CommandResult, run_command, start_command, write_file }
+import ./helpers { header }
 
-pub const header = "name,parent,forecast,weight\n"
 pub const sample = "{header}All,,0,1\nKiosk,All,1,1\n\"Leeds, North\",All,3.1e1,1.0\n"
 
 // Runs the scene on a machine whose file `in` has the sample.

@@ -1,11 +1,7 @@
-import ./sheet
-
-fn linked(rows: Str) -> Hierarchy {
-  hierarchy.link(sheet.read_entries("name,parent,forecast,weight\n{rows}").entries)
-}
+import ./helpers { hierarchy_of }
 
 fn final_figures(rows: Str) -> Text {
-  reconcile(linked(rows)).map(outcome => outcome.whole.decimal()).join(" ")
+  reconcile(hierarchy_of(rows)).map(outcome => outcome.whole.decimal()).join(" ")
 }
 
 test "only the ratios of the weights matter" {
@@ -53,7 +49,7 @@ test "whole forecasts that already add up aren't changed, in any tree" (branches
     rows += "n{at + 1},n{parents[at]},{forecasts[at + 1]},{weight}\n"
   }
 
-  input = linked("{rows}n0,,{forecasts[0]},1")
+  input = hierarchy_of("{rows}n0,,{forecasts[0]},1")
   expect reconcile(input).map(outcome => outcome.whole)
     == input.entries.map(entry => entry.forecast.digits)
 }
@@ -86,7 +82,7 @@ test "a fit that's whole is kept, though a spare or a missing unit comes all the
 
   // Ties give a spare unit to the first in the file, and keep one from the last.
   if sign < 0 { rows.reverse() }
-  input = linked(rows.join("\n"))
+  input = hierarchy_of(rows.join("\n"))
   north = input.entries.find_where(entry => entry.name == "North") else panic("it has a row")
   expect reconcile(input)[north].whole.to_int() == fit
 }

@@ -1,13 +1,13 @@
-import ./sheet
+import ./helpers { hierarchy_of, number_of }
 
 fn table_for(rows: Str) -> List<Text> {
-  input = hierarchy.link(sheet.read_entries("name,parent,forecast,weight\n{rows}").entries)
+  input = hierarchy_of(rows)
   table_of(input, none, reconcile.reconcile(input)).lines().map(line => "{line}")
 }
 
 fn shown(fractional: Str, whole: Int) -> Text {
-  figure = number.parse(fractional) else panic("that's a number")
-  shown_fractional(Outcome { fractional: figure, whole: Integer.from_int(whole) }).decimal()
+  outcome = Outcome { fractional: number_of(fractional), whole: Integer.from_int(whole) }
+  shown_fractional(outcome).decimal()
 }
 
 test "children are indented below their parent" {

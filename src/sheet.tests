@@ -1,16 +1,10 @@
 import random
-
-const header = "name,parent,forecast,weight\n"
+import ./helpers { header, mistakes_of }
 
 fn summary(text: Str) -> List<Text> {
   read_entries(text).entries.map(entry => {
     "{entry.line}|{entry.name}|{entry.parent else "-"}|{entry.forecast.decimal()}|{entry.weight.decimal()}"
   })
-}
-
-fn mistakes_in(bytes: [u8]) -> List<(Size, Mistake)> {
-  _ = read_entries(bytes) catch e { return e.mistakes }
-  []
 }
 
 test "reads each row, with its line" {
@@ -59,7 +53,8 @@ test "reading stops at a row that isn't valid CSV or has the wrong number of cel
     (" \"a,,1,1", :unclosed_quote),
     ("a\rb,,1,1", :bare_cr),
   )
-  expect mistakes_in("{header},,1,1\n \n{row}\n,,1,1\n") == [(2, :no_name), (4, :not_csv(kind))]
+  expect mistakes_of(() => read_entries("{header},,1,1\n \n{row}\n,,1,1\n"))
+    == [(2, :no_name), (4, :not_csv(kind))]
 }
 
 test "a cell of several lines is refused once it has as many commas as the header" {
@@ -75,7 +70,7 @@ test "a cell of several lines is refused once it has as many commas as the heade
   if comma_count < 3 + note_count {
     expect read_entries(text).entries.map(entry => entry.name) == ["a", "b"]
   } else {
-    expect mistakes_in(text) == [(at + 1, :may_hide_rows)]
+    expect mistakes_of(() => read_entries(text)) == [(at + 1, :may_hide_rows)]
   }
 }
 
@@ -92,10 +87,11 @@ test "reading stops at a row that may hide others, and gives the line where it b
     "a,,1,\",,,\n\"",
     "a,\",,,\n\"",
   )
-  expect mistakes_in("{header},,1,1\n \n{row}\n,,1,1\n") == [(2, :no_name), (4, :may_hide_rows)]
+  expect mistakes_of(() => read_entries("{header},,1,1\n \n{row}\n,,1,1\n"))
+    == [(2, :no_name), (4, :may_hide_rows)]
 
   // That comes before the header's other mistakes.
-  expect mistakes_in("\nname,name,\",,\n\"\n,,\n") == [(2, :may_hide_rows)]
+  expect mistakes_of(() => read_entries("\nname,name,\",,\n\"\n,,\n")) == [(2, :may_hide_rows)]
 }
 
 // The stray quotes pair up with those of the note `","`, which splits a row's commas between two
@@ -106,7 +102,8 @@ test "stray quotes can go unnoticed beside a quoted cell that begins with a comm
 }
 
 test "every bad row is reported" {
-  expect mistakes_in("{header},,1,1\na,,x,1\nb,,1,\nfine,,1,1\nc,,1,0.0\nd,,1,-2\ne,,1\n") == [
+  text = "{header},,1,1\na,,x,1\nb,,1,\nfine,,1,1\nc,,1,0.0\nd,,1,-2\ne,,1\n"
+  expect mistakes_of(() => read_entries(text)) == [
     (2, :no_name),
     (3, :not_a_number("forecast", "x")),
     (4, :not_a_number("weight", "")),
@@ -117,16 +114,19 @@ test "every bad row is reported" {
 }
 
 test "the header has to have each column once" {
-  expect mistakes_in("name,forecast\na,1\n")
+  expect mistakes_of(() => read_entries("name,forecast\na,1\n"))
     == [(1, :missing_column("parent")), (1, :missing_column("weight"))]
-  expect mistakes_in("name,parent,forecast,weight,Weight\n") == [(1, :not_csv(:duplicate_column))]
-  expect mistakes_in("").size == 4
-  expect mistakes_in(" \n,,,\n").size == 4
-  expect mistakes_in(",,,\nname,parent,forecast\n") == [(2, :missing_column("weight"))]
+  expect mistakes_of(() => read_entries("name,parent,forecast,weight,Weight\n"))
+    == [(1, :not_csv(:duplicate_column))]
+  expect mistakes_of(() => read_entries("")).size == 4
+  expect mistakes_of(() => read_entries(" \n,,,\n")).size == 4
+  expect mistakes_of(() => read_entries(",,,\nname,parent,forecast\n"))
+    == [(2, :missing_column("weight"))]
 }
 
 test "text that isn't UTF-8 is refused at its line" {
-  expect mistakes_in(concat([header, "a,,1,1\nZ", [0xfc], "rich,a,1,1\n"])) == [(3, :not_utf8)]
+  expect mistakes_of(() => read_entries(concat([header, "a,,1,1\nZ", [0xfc], "rich,a,1,1\n"])))
+    == [(3, :not_utf8)]
 }
 
 // The cells of a header and of `count` rows, as they're typed, with the columns in any order and up
@@ -187,11 +187,6 @@ fn limits_summary(text: Str) -> List<Text> {
   })
 }
 
-fn mistakes_in_limits(bytes: [u8]) -> List<(Size, Mistake)> {
-  _ = read_limits(bytes) catch e { return e.mistakes }
-  []
-}
-
 test "a limits file is read by the same rules, and an empty cell is no limit" {
   expect limits_summary(
     "\u{FEFF}Max, Name ,why,MIN\r\n5, \"a, b\" ,x,\r\n,,,\r\n ,c,,2\r\n,d,,\r\n"
@@ -206,17 +201,15 @@ test "a limit is a whole number, however it's written" {
 }
 
 test "every bad row of limits is reported, with its first mistake" {
-  expect mistakes_in_limits(
-    "name,min,max\n,x,1\na,x,-1\nb,,2.5\nc,-1,\nfine,1,1\nd,1e1,9\ne,1\n,,1"
-  )
-    == [
-      (2, :no_name),
-      (3, :not_a_number("min", "x")),
-      (4, :not_a_limit("max", "2.5")),
-      (5, :not_a_limit("min", "-1")),
-      (7, :min_above_max("1e1", "9")),
-      (8, :not_csv(:wrong_cell_count)),
-    ]
+  text = "name,min,max\n,x,1\na,x,-1\nb,,2.5\nc,-1,\nfine,1,1\nd,1e1,9\ne,1\n,,1"
+  expect mistakes_of(() => read_limits(text)) == [
+    (2, :no_name),
+    (3, :not_a_number("min", "x")),
+    (4, :not_a_limit("max", "2.5")),
+    (5, :not_a_limit("min", "-1")),
+    (7, :min_above_max("1e1", "9")),
+    (8, :not_csv(:wrong_cell_count)),
+  ]
 }
 
 test "a percentage is written as a forecast is, and may share a row with units" {
@@ -227,14 +220,15 @@ test "a percentage is written as a forecast is, and may share a row with units" 
 
 test "a percentage needs a number, zero or more, straight before one %" {
   text = each("%", "90 %", "90\u{A0}%", "9e1 %", "90%%", "-10%", "-1e-999%", "x%", "1e1000%")
-  expect mistakes_in_limits("name,min,max\na,{text},\nb,,{text}")
+  expect mistakes_of(() => read_limits("name,min,max\na,{text},\nb,,{text}"))
     == [(2, :not_a_percentage("min", text)), (3, :not_a_percentage("max", text))]
 }
 
 test "a limits file needs each of its own columns once, and may not hide rows" {
-  expect mistakes_in_limits("name,max\n") == [(1, :missing_column("min"))]
-  expect mistakes_in_limits("").size == 3
-  expect mistakes_in_limits("name,min,max,Min\n") == [(1, :not_csv(:duplicate_column))]
-  expect mistakes_in_limits("name,min,max,weight,weight\n") == []
-  expect mistakes_in_limits("name,min,max,why\na,1,2,\"\nb,3,4,\"\n") == [(2, :may_hide_rows)]
+  expect mistakes_of(() => read_limits("name,max\n")) == [(1, :missing_column("min"))]
+  expect mistakes_of(() => read_limits("")).size == 3
+  expect mistakes_of(() => read_limits("name,min,max,Min\n")) == [(1, :not_csv(:duplicate_column))]
+  expect mistakes_of(() => read_limits("name,min,max,weight,weight\n")) == []
+  expect mistakes_of(() => read_limits("name,min,max,why\na,1,2,\"\nb,3,4,\"\n"))
+    == [(2, :may_hide_rows)]
 }

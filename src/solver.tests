@@ -1,5 +1,5 @@
 import random
-import ./helpers { ChildCount, integers, limits_of, tree_of }
+import ./helpers { ChildCount, FewCounts, integers, limits_of, parent_in, tree_of }
 import ./limits { limit_of }
 import ./model
 import ./tree { Tree }
@@ -80,7 +80,6 @@ test "a min below zero holds nothing back, and a store still stops at zero" {
 }
 
 type Power = Int where 0 <= it <= 40
-type FewCounts = List<ChildCount> where it.size <= 6 and it.sum() <= 8
 
 // The weights are up to `spread` powers of ten apart.
 fn random_problem(
@@ -125,7 +124,7 @@ fn expect_the_models_fit(shape: Tree, seed: u64, spread: Power, ends: [(Int, Int
   (forecasts, weights) = random_problem(shape, seed, spread, largest: 50)
   posed = problem_of(shape, forecasts, weights, ends)
   exact = model.exact_fit(List.filled_by(shape.size(), at => model.Node {
-    parent: shape.starts[1..].find_where(end => 0 < at < end),
+    parent: parent_in(shape, at),
     forecast: Integer.from_int(forecasts[at]),
     weight: weights[at],
     min: limit_of(posed.limits, at).min,

@@ -1,6 +1,7 @@
 // The command's scenarios with --limits: first the tables, and then the refusals.
 import server/scenarios { CommandResult, run_command, write_file }
-import ./main { header, sample, with_tool }
+import ./helpers { header }
+import ./main { sample, with_tool }
 
 const company = """
   name,parent,forecast,weight
