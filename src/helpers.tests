@@ -1,10 +1,10 @@
 // What the tests of several modules share.
 import big { Integer }
+import ./forecast_file
 import ./hierarchy { Hierarchy }
 import ./limits { Limit, Limits }
 import ./mistakes { Malformed, Mistake }
 import ./number { Number }
-import ./sheet
 import ./tree { Tree }
 
 pub type ChildCount = Int where 0 <= it <= 4
@@ -35,7 +35,7 @@ pub const header = "name,parent,forecast,weight\n"
 
 // Reads and links the rows of a forecast file, which come without their header.
 pub fn hierarchy_of(rows: Str) -> Hierarchy {
-  hierarchy.link(sheet.read_entries("{header}{rows}").entries)
+  hierarchy.link(forecast_file.read_entries("{header}{rows}").entries)
 }
 
 // Returns the mistakes that `step` fails with, which are none if it succeeds.

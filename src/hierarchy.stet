@@ -1,6 +1,6 @@
 // Links a file's entries into one tree, by their parents' names.
+import ./forecast_file { Entry }
 import ./mistakes { Malformed, Mistake }
-import ./sheet { Entry }
 import ./tree { Tree }
 
 part proofs/hierarchy

@@ -2,14 +2,15 @@
 // clash.
 import big { Integer }
 import ./bounds { Bound, Side }
+import ./forecast_file { Entry }
 import ./hierarchy { Hierarchy }
 import ./limits {
   Limit, Limits, are_in_order, is_possible, keeps_limits, limit_of, range_below, ranges_of,
 }
+import ./limits_file { LimitRow }
 import ./mistakes { Malformed, Mistake }
 import ./number { Number }
 import ./problem { is_allowed, none_is_negative }
-import ./sheet { Entry, LimitRow }
 import ./tree { Tree }
 
 spec fn is_end_of(end: Integer?, written: Bound?, side: Side, forecast: Number) -> Bool {

@@ -14,7 +14,7 @@ const forecasts = """
   """
 
 fn linked(forecast_rows: Str, rows: Str) -> Limits {
-  link(hierarchy_of(forecast_rows), sheet.read_limits("name,min,max\n{rows}"))
+  link(hierarchy_of(forecast_rows), limits_file.read_limits("name,min,max\n{rows}"))
 }
 
 fn messages_for(rows: Str, forecast_rows: Str = forecasts) -> List<Text> {

@@ -4,12 +4,13 @@
 import cli
 import io
 import system
+import ./forecast_file
 import ./hierarchy
 import ./limit_rows
+import ./limits_file
 import ./mistakes { Malformed }
 import ./reconcile
 import ./report
-import ./sheet
 
 // Adjusts store, region and company forecasts as little as possible so that they add up, in whole
 // units and with no store below zero.
@@ -27,21 +28,21 @@ data Table { text: Text, ignores_limits: Bool }
 
 fn reconciled_table(bytes: [u8], limit_bytes: [u8]? = none) -> Table uses nothing {
   claim if succeeds {
-    result.ignores_limits == (limit_bytes is none and sheet.heads_limits(bytes))
+    result.ignores_limits == (limit_bytes is none and forecast_file.heads_limits(bytes))
   }
 
   // The hierarchy copies the entries, so this block frees the file's before the solver runs.
   (input, has_limit_columns) = {
-    forecasts = sheet.read_entries(bytes)
+    forecasts = forecast_file.read_entries(bytes)
     (hierarchy.link(forecasts.entries), forecasts.has_limit_columns)
   }
 
-  some(limits_file) = limit_bytes else {
+  some(given) = limit_bytes else {
     text = report.table_of(input, none, reconcile.reconcile(input))
     return Table { text, ignores_limits: has_limit_columns }
   }
 
-  limits = limit_rows.link(input, sheet.read_limits(limits_file)) catch malformed {
+  limits = limit_rows.link(input, limits_file.read_limits(given)) catch malformed {
     fail Malformed { ..malformed, is_in_limits: true }
   }
 
@@ -67,7 +68,8 @@ fn print_reconciled(bytes: [u8], limit_bytes: [u8]?) -> u8 {
   // There's one more if its table can't be written.
   claim never uses Stderr
   claim if result != 1 {
-    Log.line.calls.size == Int(limit_bytes is none and sheet.heads_limits(bytes)) + Int(result == 3)
+    Log.line.calls.size
+      == Int(limit_bytes is none and forecast_file.heads_limits(bytes)) + Int(result == 3)
   }
 
   output = reconciled_table(bytes, limit_bytes) catch malformed {

@@ -1,11 +1,11 @@
 // From a hierarchy's forecasts to its fractional and final figures.
 import big { Integer }
+import ./forecast_file { Entry }
 import ./hierarchy { Hierarchy }
 import ./limits { Limits, keeps_limits }
 import ./number { Number, ten_to }
 import ./problem { Problem, none_is_negative }
 import ./rounding { is_rounding, is_safe_rounding, round_to_units }
-import ./sheet { Entry }
 import ./solver
 import ./tree { Tree, values }
 

@@ -1,13 +1,13 @@
 // The table that the planner reads.
 import big { Integer }
 import unicode
+import ./forecast_file { Entry }
 import ./hierarchy { Hierarchy }
 import ./limits { Limit, Limits, limit_of }
 import ./number { Number, power_of_ten, ten_to }
 import ./outline { Place, is_outline, outline_of }
 import ./reconcile { Outcome, is_reconciled }
 import ./rounding { is_rounding }
-import ./sheet { Entry }
 
 part proofs/report
 

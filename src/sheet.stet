@@ -1,24 +1,11 @@
-// Reads the rows of a planner's CSV files: the forecasts, and any limits.
+// Reads any of a planner's CSV files: a header, and a record for each row below it.
 import csv
 import unicode
-import ./bounds { Bound }
 import ./mistakes { Malformed, Mistake }
 import ./number { Number }
 
-pub type Weight = Number where it.digits.sign() > 0
-
-// A store, a region or the company. Only the company has no parent.
-pub data Entry { line: Size, name: Text, parent: Text?, forecast: Number, weight: Weight }
-
-pub data Forecasts { entries: List<Entry>, has_limit_columns: Bool }
-
-pub data LimitRow { line: Size, name: Text, min: Bound?, max: Bound? }
-
-const entry_columns: List<Text> = ["name", "parent", "forecast", "weight"]
-const limit_columns: List<Text> = ["name", "min", "max"]
-
 // What each row of a file is read as.
-trait Record {
+pub trait Record {
   spec is_read_from(self, names: [List<u8>], row: [List<u8>]) -> Bool
 
   read(header: [Text], row: [Text], line: Size) -> Self fails Mistake uses nothing
@@ -26,7 +13,7 @@ trait Record {
 }
 
 // The claims describe a row by its cells' bytes, as `csv.table_of` does.
-spec fn bytes_of(row: [Text]) -> [List<u8>] { row.map(text => text.bytes) }
+pub spec fn bytes_of(row: [Text]) -> [List<u8>] { row.map(text => text.bytes) }
 
 spec fn is_filled(row: [List<u8>]) -> Bool {
   opaque
@@ -43,26 +30,12 @@ spec fn trimmed(text: [u8]) -> [u8] {
   if is_utf8(text) and text.size <= Size.max_items() { unicode.trim(text) } else { text }
 }
 
-spec fn names_in(header: [List<u8>]) -> [List<u8>] {
+pub spec fn names_in(header: [List<u8>]) -> [List<u8>] {
   header.map(name => trimmed(name).lower_ascii())
 }
 
-spec fn cell_in(names: [List<u8>], row: [List<u8>], column: [u8]) -> [u8] {
+pub spec fn cell_in(names: [List<u8>], row: [List<u8>], column: [u8]) -> [u8] {
   trimmed(row.get(names.find(column) else -1) else [])
-}
-
-// An empty cell is no limit. Any other is exactly this whole number or this percentage, and isn't
-// negative.
-spec fn is_limit_in(end: Bound?, text: [u8]) -> Bool {
-  some(bound) = end else return text.is_empty()
-  match bound {
-    :units(units) => units.value() >= 0 and any written: Number {
-      written.is_written_as(text) and written.is_fraction(units.value(), 1)
-    }
-    :percent(percent) => percent.digits.value() >= 0
-      and text.strip_suffix("%") is some(written)
-      and percent.is_written_as(written)
-  }
 }
 
 // The first row is the header, and there's a record for each of the others, with as many cells.
@@ -80,80 +53,21 @@ spec fn hides_no_rows(row: [List<u8>], column_count: Int) -> Bool {
 }
 
 // `header` has the columns' names, in lower case and without the spaces around them.
-fn cell(header: [Text], row: [Text], column: Str) -> Str {
+pub fn cell(header: [Text], row: [Text], column: Str) -> Str {
   claim result == cell_in(bytes_of(header), bytes_of(row), column)
 
   unicode.trim(row[header.find(column) else panic("the header was checked")])
 }
 
-fn number_in(header: [Text], row: [Text], column: Str) -> Number {
+pub fn number_in(header: [Text], row: [Text], column: Str) -> Number {
   text = cell(header, row, column)
   number.parse(text) else fail Mistake.not_a_number(column, text)
 }
 
-fn name_in(header: [Text], row: [Text]) -> Str {
+pub fn name_in(header: [Text], row: [Text]) -> Str {
   name = cell(header, row, "name")
   if name.is_empty() { fail Mistake.no_name }
   name
-}
-
-fn limit_in(header: [Text], row: [Text], column: Str) -> Bound? {
-  claim if succeeds {
-    is_limit_in(result, cell_in(bytes_of(header), bytes_of(row), column))
-  }
-
-  text = cell(header, row, column)
-  if text.is_empty() { return none }
-  if text.strip_suffix("%") is some(written) {
-    if number.parse(written) is some(percent) and percent.digits.sign() >= 0 {
-      return :percent(percent)
-    }
-
-    fail Mistake.not_a_percentage(column, text)
-  }
-
-  if number_in(header, row, column).whole() is some(units) and units.sign() >= 0 {
-    return :units(units)
-  }
-
-  fail Mistake.not_a_limit(column, text)
-}
-
-Entry is Record {
-  spec fn is_read_from(self, names: [List<u8>], row: [List<u8>]) -> Bool {
-    @name == cell_in(names, row, "name")
-      and (@parent else "") == cell_in(names, row, "parent")
-      and @parent != ""
-      and @forecast.is_written_as(cell_in(names, row, "forecast"))
-      and @weight.is_written_as(cell_in(names, row, "weight"))
-  }
-
-  fn read(header: [Text], row: [Text], line: Size) -> Entry {
-    name = name_in(header, row)
-    parent = cell(header, row, "parent")
-    forecast = number_in(header, row, "forecast")
-    weight = Weight.of(number_in(header, row, "weight"))
-      else fail Mistake.weight_not_positive(cell(header, row, "weight"))
-    Entry { line, name, parent: if parent.is_empty() { none } else { parent }, forecast, weight }
-  }
-}
-
-LimitRow is Record {
-  spec fn is_read_from(self, names: [List<u8>], row: [List<u8>]) -> Bool {
-    @name == cell_in(names, row, "name")
-      and is_limit_in(@min, cell_in(names, row, "min"))
-      and is_limit_in(@max, cell_in(names, row, "max"))
-  }
-
-  fn read(header: [Text], row: [Text], line: Size) -> LimitRow {
-    name = name_in(header, row)
-    (low, high) = (limit_in(header, row, "min"), limit_in(header, row, "max"))
-    if low is some(least) and high is some(most) and least.is_above(most) {
-      fail Mistake.min_above_max(cell(header, row, "min"), cell(header, row, "max"))
-    }
-
-    LimitRow { line, name, min: low, max: high }
-  }
 }
 
 fn has_text(row: [Text]) -> Bool {
@@ -225,12 +139,12 @@ fn without_spaces_around_quotes(text: Str) -> Text {
   csv.repair(text, ',', csv.Leniency { trim_around_quotes: true })
 }
 
-spec fn rows_in(bytes: [u8]) -> [List<List<u8>>] {
+pub spec fn rows_in(bytes: [u8]) -> [List<List<u8>>] {
   some(text) = bytes.utf8() else return []
   filled_rows(csv.without_bom(without_spaces_around_quotes(text), true))
 }
 
-spec fn is_read_whole<T: Record>(records: [T], bytes: [u8]) -> Bool {
+pub spec fn is_read_whole<T: Record>(records: [T], bytes: [u8]) -> Bool {
   rows = rows_in(bytes)
 
   // No row is skipped, unless it's blank, and the reading doesn't stop early. No cell of several
@@ -238,29 +152,9 @@ spec fn is_read_whole<T: Record>(records: [T], bytes: [u8]) -> Bool {
   are_records_of(records, rows) and every row in rows { hides_no_rows(row, rows[0].size) }
 }
 
-// The header has both a `min` and a `max`.
-pub spec fn heads_limits(bytes: [u8]) -> Bool {
-  rows = rows_in(bytes)
-  rows.size > 0 and names_in(rows[0]).has("min") and names_in(rows[0]).has("max")
-}
-
-pub fn read_entries(bytes: [u8]) -> Forecasts {
-  claim if succeeds { is_read_whole(result.entries, bytes) }
-  claim if succeeds { result.has_limit_columns == heads_limits(bytes) }
-
-  (header, entries) = read_records<Entry>(bytes, entry_columns)
-  Forecasts { entries, has_limit_columns: header.has("min") and header.has("max") }
-}
-
-pub fn read_limits(bytes: [u8]) -> List<LimitRow> {
-  claim if succeeds { is_read_whole(result, bytes) }
-
-  read_records<LimitRow>(bytes, limit_columns).1
-}
-
 // Returns the columns' names and the records in the file's order, or fails with a mistake for each
 // row that has any.
-fn read_records<T: Record + Owned>(bytes: [u8], columns: [Text]) -> (List<Text>, List<T>) {
+pub fn read_records<T: Record + Owned>(bytes: [u8], columns: [Text]) -> (List<Text>, List<T>) {
   proved require columns.size > 0
   claim if succeeds { is_read_whole(result.1, bytes) }
   claim if succeeds { bytes_of(result.0) == names_in(rows_in(bytes)[0]) }
