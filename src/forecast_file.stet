@@ -1,9 +1,9 @@
 // Reads the forecast file, which has a row for each entry.
+import ./limits_file { limit_columns }
 import ./mistakes { Mistake }
 import ./number { Number }
 import ./sheet {
-  Record, bytes_of, cell, cell_in, is_read_whole, name_in, names_in, number_in, read_records,
-  rows_in,
+  Record, bytes_of, cell, cell_in, is_read_whole, name_in, names_in, number_in, read_sheet, rows_in,
 }
 
 pub type Weight = Number where it.digits.sign() > 0
@@ -11,6 +11,7 @@ pub type Weight = Number where it.digits.sign() > 0
 // A store, a region or the company. Only the company has no parent.
 pub data Entry { line: Size, name: Text, parent: Text?, forecast: Number, weight: Weight }
 
+// If it has the columns of a limits file too, the one sheet could serve as both.
 pub data Forecasts { entries: List<Entry>, has_limit_columns: Bool }
 
 pub const entry_columns: List<Text> = ["name", "parent", "forecast", "weight"]
@@ -44,6 +45,7 @@ pub fn read_entries(bytes: [u8]) -> Forecasts {
   claim if succeeds { is_read_whole(result.entries, bytes) }
   claim if succeeds { result.has_limit_columns == heads_limits(bytes) }
 
-  (header, entries) = read_records<Entry>(bytes, entry_columns)
-  Forecasts { entries, has_limit_columns: header.has("min") and header.has("max") }
+  forecasts = read_sheet<Entry>(bytes, entry_columns)
+  has_limit_columns = forecasts.has_columns(limit_columns)
+  Forecasts { entries: take forecasts.records, has_limit_columns }
 }

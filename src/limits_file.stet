@@ -2,11 +2,11 @@
 import ./bounds { Bound }
 import ./mistakes { Mistake }
 import ./number { Number }
-import ./sheet { Record, bytes_of, cell, cell_in, is_read_whole, name_in, number_in, read_records }
+import ./sheet { Record, bytes_of, cell, cell_in, is_read_whole, name_in, number_in, read_sheet }
 
 pub data LimitRow { line: Size, name: Text, min: Bound?, max: Bound? }
 
-const limit_columns: List<Text> = ["name", "min", "max"]
+pub const limit_columns: List<Text> = ["name", "min", "max"]
 
 // An empty cell is no limit. Any other is exactly this whole number or this percentage, and isn't
 // negative.
@@ -65,5 +65,5 @@ LimitRow is Record {
 pub fn read_limits(bytes: [u8]) -> List<LimitRow> {
   claim if succeeds { is_read_whole(result, bytes) }
 
-  read_records<LimitRow>(bytes, limit_columns).1
+  read_sheet<LimitRow>(bytes, limit_columns).records
 }

@@ -4,6 +4,14 @@ import unicode
 import ./mistakes { Malformed, Mistake }
 import ./number { Number }
 
+// A file that was accepted. `header` has the columns' names, in lower case and without the spaces
+// around them, and the records are in the file's order.
+pub data Sheet<T> { header: List<Text>, records: List<T> }
+
+pub fn Sheet.has_columns(self, columns: [Text]) -> Bool {
+  columns.all(column => @header.has(column))
+}
+
 // What each row of a file is read as.
 pub trait Record {
   spec is_read_from(self, names: [List<u8>], row: [List<u8>]) -> Bool
@@ -52,7 +60,6 @@ spec fn hides_no_rows(row: [List<u8>], column_count: Int) -> Bool {
   }
 }
 
-// `header` has the columns' names, in lower case and without the spaces around them.
 pub fn cell(header: [Text], row: [Text], column: Str) -> Str {
   claim result == cell_in(bytes_of(header), bytes_of(row), column)
 
@@ -111,15 +118,17 @@ fn refuse_hidden_rows(row: [Text], column_count: Size) {
   }
 }
 
+// Returns the columns' names, which have to include each of `columns` just once.
 fn read_header(edit reader: csv.Reader, columns: [Text]) -> List<Text> {
-  proved require is_plain(reader)
+  proved require is_plain(reader) and columns.size > 0
   claim is_plain(reader)
-  claim if succeeds and result.size > 0 {
+  claim if succeeds {
     rows = filled_rows((old reader).remaining())
     rows.size > 0
       and hides_no_rows(rows[0], rows[0].size)
       and bytes_of(result) == names_in(rows[0])
       and filled_rows(reader.remaining()) == rows[1..]
+      and every column in columns { result.has(column) }
   }
 
   var header = List<Text>()
@@ -129,7 +138,12 @@ fn read_header(edit reader: csv.Reader, columns: [Text]) -> List<Text> {
   }
 
   if columns.any(column => header.count(name => name == column) > 1) {
-    fail csv.ParseError { line: reader.line, kind: :duplicate_column }
+    fail Mistake.not_csv(:duplicate_column)
+  }
+
+  missing = columns.filter(column => not header.has(column))
+  if not missing.is_empty() {
+    fail Malformed { mistakes: missing.map(column => (reader.line, :missing_column(column))) }
   }
 
   header
@@ -152,12 +166,12 @@ pub spec fn is_read_whole<T: Record>(records: [T], bytes: [u8]) -> Bool {
   are_records_of(records, rows) and every row in rows { hides_no_rows(row, rows[0].size) }
 }
 
-// Returns the columns' names and the records in the file's order, or fails with a mistake for each
-// row that has any.
-pub fn read_records<T: Record + Owned>(bytes: [u8], columns: [Text]) -> (List<Text>, List<T>) {
+// Fails with the header's mistakes, or else with one for each row that has any.
+pub fn read_sheet<T: Record + Owned>(bytes: [u8], columns: [Text]) -> Sheet<T> {
   proved require columns.size > 0
-  claim if succeeds { is_read_whole(result.1, bytes) }
-  claim if succeeds { bytes_of(result.0) == names_in(rows_in(bytes)[0]) }
+  claim if succeeds { is_read_whole(result.records, bytes) }
+  claim if succeeds { bytes_of(result.header) == names_in(rows_in(bytes)[0]) }
+  claim if succeeds { result.has_columns(columns) }
 
   text = bytes.utf8() else fail Malformed { mistakes: [(first_invalid_line(bytes), :not_utf8)] }
   strict = without_spaces_around_quotes(text)
@@ -168,12 +182,7 @@ pub fn read_records<T: Record + Owned>(bytes: [u8], columns: [Text]) -> (List<Te
   var header = List<Text>(), records = List<T>(), found = List<(Size, Mistake)>()
   {
     header = read_header(edit reader, columns)
-    for column in columns {
-      if not header.has(column) { found.push((reader.line, :missing_column(column))) }
-    }
-
-    has_columns = found.is_empty()
-    while has_columns and next_filled_row(edit reader) {
+    while next_filled_row(edit reader) {
       invariant if found.is_empty() {
         records.size < rows.size
           and filled_rows(reader.remaining()) == rows[records.size + 1..]
@@ -184,9 +193,7 @@ pub fn read_records<T: Record + Owned>(bytes: [u8], columns: [Text]) -> (List<Te
       }
 
       refuse_hidden_rows(reader.row, header.size)
-      if reader.row.size != header.size {
-        fail csv.ParseError { line: reader.line, kind: :wrong_cell_count }
-      }
+      if reader.row.size != header.size { fail Mistake.not_csv(:wrong_cell_count) }
 
       records.push(T.read(header, reader.row, reader.line) catch mistake {
         found.push((reader.line, mistake))
@@ -194,14 +201,15 @@ pub fn read_records<T: Record + Owned>(bytes: [u8], columns: [Text]) -> (List<Te
       })
     }
   } catch e {
-    found.push(match e {
-      csv.ParseError(invalid) => (invalid.line, :not_csv(invalid.kind))
-      Mistake(mistake) => (reader.line, mistake)
-    })
+    match e {
+      csv.ParseError(invalid) => found.push((invalid.line, :not_csv(invalid.kind)))
+      Mistake(mistake) => found.push((reader.line, mistake))
+      Malformed(bad_header) => fail bad_header
+    }
   }
 
   if not found.is_empty() { fail Malformed { mistakes: found } }
-  (header, records)
+  Sheet { header, records }
 }
 
 fn first_invalid_line(bytes: [u8]) -> Size {
