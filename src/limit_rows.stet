@@ -5,7 +5,8 @@ import ./bounds { Bound, Side }
 import ./forecast_file { Entry }
 import ./hierarchy { Hierarchy }
 import ./limits {
-  Limit, Limits, are_in_order, is_possible, keeps_limits, limit_of, range_below, ranges_of,
+  Limit, Limits, are_in_order, is_below_zero, is_possible, keeps_limits, limit_of, range_below,
+  ranges_of,
 }
 import ./limits_file { LimitRow }
 import ./mistakes { Malformed, Mistake }
@@ -79,8 +80,8 @@ spec fn is_witness(entries: [Entry], rows: [LimitRow], figures: [Int], parts: In
     and (parts == 1 or every row in rows { not has_percentage(row) })
 }
 
-// A mistake only speaks of the entries below one that has some.
-spec fn are_true_of_shape(mistakes: [(Size, Mistake)], input: Hierarchy) -> Bool {
+// A clash's message speaks of the entries below, so it's only given to an entry that has some.
+spec fn only_parents_clash(mistakes: [(Size, Mistake)], input: Hierarchy) -> Bool {
   every found in mistakes {
     if found.1 is :max_too_low(name, _, _) | :min_too_high(name, _, _) {
       any at, entry in input.entries { entry.name == name and not input.tree.is_store(at) }
@@ -152,14 +153,14 @@ fn limit_in_units(row: LimitRow, forecast: Number) -> Limit {
   }
 
   (low, high) = (row.min?.in_units(:min, forecast), row.max?.in_units(:max, forecast))
-  if not are_in_order(Integer.from_int(0), high) { fail Mistake.max_below_zero(row.name, forecast) }
-  if low is some(least) and high is some(most) and least.compare(most) > 0 {
+  if is_below_zero(high) { fail Mistake.max_below_zero(row.name, forecast) }
+  if low is some(least) and high is some(most) and not are_in_order(least, most) {
     // Two percentages in the wrong order were a bad row, so it's the rounding that crossed these.
     if row.min is some(:percent(_)) and row.max is some(:percent(_)) {
       fail Mistake.no_whole_number(row.name, forecast)
     }
 
-    fail Mistake.min_comes_above_max(row.name, least, most)
+    fail Mistake.percentage_crosses_units(row.name, least, most)
   }
 
   Limit { min: low, max: high }
@@ -231,7 +232,7 @@ pub fn link(input: Hierarchy, rows: [LimitRow]) -> Limits {
   }
 
   // A store is never said to have entries below it.
-  claim if fails Malformed { mistakes, .. } { are_true_of_shape(mistakes, input) }
+  claim if fails Malformed { mistakes, .. } { only_parents_clash(mistakes, input) }
 
   prove every figures: [Int] {
     if is_allowed(input.tree, figures) {

@@ -5,8 +5,7 @@ import ./tree { Tree }
 
 // Both ends are in whole units, and none is no limit. A percentage of a negative forecast can put
 // the min below zero. No figure could keep such a max, so a store's limits never clash.
-pub data Limit { min: Integer?, max: Integer? }
-  where are_in_order(min, max), are_in_order(Integer.from_int(0), max)
+pub data Limit { min: Integer?, max: Integer? } where are_in_order(min, max), not is_below_zero(max)
 
 // The key is an entry's number in the tree.
 pub type Limits = Map<Int, Limit>
@@ -14,6 +13,8 @@ pub type Limits = Map<Int, Limit>
 pub fn are_in_order(low: Integer?, high: Integer?) -> Bool {
   not (low is some(least) and high is some(most) and least.compare(most) > 0)
 }
+
+pub fn is_below_zero(end: Integer?) -> Bool { end is some(units) and units.sign() < 0 }
 
 pub fn limit_of(limits: Limits, entry: Int) -> Limit {
   // The table and its claim both use this, so they'd share a slip in it.

@@ -55,7 +55,7 @@ LimitRow is Record {
     name = name_in(header, row)
     (low, high) = (limit_in(header, row, "min"), limit_in(header, row, "max"))
     if low is some(least) and high is some(most) and least.is_above(most) {
-      fail Mistake.min_above_max(cell(header, row, "min"), cell(header, row, "max"))
+      fail Mistake.min_above_max_as_written(cell(header, row, "min"), cell(header, row, "max"))
     }
 
     LimitRow { line, name, min: low, max: high }

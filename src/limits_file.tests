@@ -34,7 +34,7 @@ test "every bad row of limits is reported, with its first mistake" {
     (3, :not_a_number("min", "x")),
     (4, :not_a_limit("max", "2.5")),
     (5, :not_a_limit("min", "-1")),
-    (7, :min_above_max("1e1", "9")),
+    (7, :min_above_max_as_written("1e1", "9")),
     (8, :not_csv(:wrong_cell_count)),
   ]
 }

@@ -18,11 +18,11 @@ pub type Mistake =
   | cycle(names: List<Text>)
   | not_a_limit(column: Text, cell: Text)
   | not_a_percentage(column: Text, cell: Text)
-  | min_above_max(min: Text, max: Text)
+  | min_above_max_as_written(min: Text, max: Text)
   | unknown_name(Text)
   | max_below_zero(name: Text, forecast: Number)
   | no_whole_number(name: Text, forecast: Number)
-  | min_comes_above_max(name: Text, min: Integer, max: Integer)
+  | percentage_crosses_units(name: Text, min: Integer, max: Integer)
   | max_too_low(name: Text, max: Integer, needed: Integer)
   | min_too_high(name: Text, min: Integer, allowed: Integer)
 
@@ -51,13 +51,13 @@ pub fn Mistake.message(self) -> Text {
     :not_a_limit(column, cell) => "the {column} {cell} isn't a whole number, zero or more"
     :not_a_percentage(column, cell) =>
       "the {column} \"{cell}\" isn't a percentage, zero or more, like 90% or 97.5%"
-    :min_above_max(low, high) => "the min {low} is above the max {high}"
+    :min_above_max_as_written(low, high) => "the min {low} is above the max {high}"
     :unknown_name(name) => "the forecast file has no entry \"{name}\""
     :max_below_zero(name, forecast) => "\"{name}\" has a forecast of {forecast.decimal()}, "
       + "so its max is below zero: give it in units"
     :no_whole_number(name, forecast) => "\"{name}\" has a forecast of {forecast.decimal()}, "
       + "so no whole number is between its percentages: give its limits in units"
-    :min_comes_above_max(name, low, high) =>
+    :percentage_crosses_units(name, low, high) =>
       "\"{name}\" has a min of {low}, which is above its max of {high}"
     :max_too_low(name, high, needed) =>
       "\"{name}\" has a max of {high}, but the entries below it need at least {needed}"
