@@ -12,90 +12,44 @@ import ./limits_file { LimitRow }
 import ./mistakes { Malformed, Mistake }
 import ./number { Number }
 import ./problem { is_allowed, none_is_negative }
-import ./tree { Tree }
 
-spec fn is_end_of(end: Integer?, written: Bound?, side: Side, forecast: Number) -> Bool {
-  some(bound) = written else return end is none
-  end is some(units) and bound.comes_to(side, forecast, units.value())
-}
+part proofs/limit_rows
 
-spec fn is_limit_of(limit: Limit, row: LimitRow, forecast: Number) -> Bool {
-  is_end_of(limit.min, row.min, :min, forecast) and is_end_of(limit.max, row.max, :max, forecast)
-}
+// Each stage fails with all the mistakes that it finds, and the later ones then don't run.
+pub fn link(input: Hierarchy, rows: [LimitRow]) -> Limits {
+  // No limit is dropped, changed or put on another entry.
+  claim if succeeds { are_limits_of(result, input.entries, rows) }
 
-// Each row's limit is on the entry with that name, and goes by that entry's own forecast. There are
-// no others.
-spec fn are_limits_of(limits: Limits, entries: [Entry], rows: [LimitRow]) -> Bool {
-  (every row in rows {
-    any at, entry in entries {
-      entry.name == row.name
-        and limits.get(at) is some(limit)
-        and is_limit_of(limit, row, entry.forecast)
-    }
-  })
-    and every at, limit in limits {
-      0 <= at < entries.size and any row in rows {
-        entries[at].name == row.name and is_limit_of(limit, row, entries[at].forecast)
+  // No percentage is loosened by its rounding.
+  claim every figures: [Int] {
+    every parts: Int {
+      if succeeds
+          and parts > 0
+          and figures.size == input.entries.size
+          and keeps_limits(result, figures, parts) {
+        keeps_rows(input.entries, rows, figures, parts)
       }
     }
-}
-
-spec fn have_good_names(entries: [Entry], rows: [LimitRow]) -> Bool {
-  rows.all_distinct(row => row.name) and every row in rows {
-    any entry in entries { entry.name == row.name }
   }
-}
 
-spec fn has_percentage(row: LimitRow) -> Bool {
-  row.min is some(:percent(_)) or row.max is some(:percent(_))
-}
-
-// The figure keeps the row as it's written, with no percentage rounded.
-spec fn keeps_row(row: LimitRow, forecast: Number, figure: Int, parts: Int) -> Bool {
-  (if row.min is some(low) { low.allows(:min, forecast, figure, parts) })
-    and (if row.max is some(high) { high.allows(:max, forecast, figure, parts) })
-}
-
-spec fn is_as_strict(limit: Limit, row: LimitRow, forecast: Number) -> Bool {
-  every figure: Int {
+  // Limits that some figures could keep aren't refused.
+  claim every figures: [Int] {
     every parts: Int {
-      if parts > 0 and limit.is_kept_by(figure, parts) { keeps_row(row, forecast, figure, parts) }
+      if have_good_names(input.entries, rows)
+          and is_allowed(input.tree, figures)
+          and is_witness(input.entries, rows, figures, parts) {
+        succeeds
+      }
     }
   }
-}
 
-// The figures are in `parts`ths of a unit, so they can stand for any fractions.
-spec fn keeps_rows(entries: [Entry], rows: [LimitRow], figures: [Int], parts: Int) -> Bool {
-  parts > 0 and figures.size == entries.size and every row in rows {
-    every at, entry in entries {
-      if entry.name == row.name { keeps_row(row, entry.forecast, figures[at], parts) }
-    }
-  }
-}
+  // A store is never said to have entries below it.
+  claim if fails Malformed { mistakes, .. } { only_parents_clash(mistakes, input) }
 
-// The figures show that the rows can be kept. If any row has a percentage they have to be whole,
-// since there may be no whole number between two percentages.
-spec fn is_witness(entries: [Entry], rows: [LimitRow], figures: [Int], parts: Int) -> Bool {
-  keeps_rows(entries, rows, figures, parts)
-    and (parts == 1 or every row in rows { not has_percentage(row) })
-}
-
-// A clash's message speaks of the entries below, so it's only given to an entry that has some.
-spec fn only_parents_clash(mistakes: [(Size, Mistake)], input: Hierarchy) -> Bool {
-  every found in mistakes {
-    if found.1 is :max_too_low(name, _, _) | :min_too_high(name, _, _) {
-      any at, entry in input.entries { entry.name == name and not input.tree.is_store(at) }
-    }
-  }
-}
-
-// `named` has the numbers of the first rows' entries, which are all different.
-spec fn are_named(named: [Int], entries: [Entry], rows: [LimitRow]) -> Bool {
-  named.size <= rows.size and every at in 0..named.size {
-    0 <= named[at] < entries.size
-      and entries[named[at]].name == rows[at].name
-      and every earlier in 0..at { named[earlier] != named[at] }
-  }
+  named = find_entries(input.entries, rows)
+  linked = limits_in_units(input, rows, named)
+  refuse_clashes(input, linked, rows, named)
+  linked
 }
 
 // Returns the number of each row's entry. Each name has to be an entry's, and may appear once.
@@ -166,20 +120,61 @@ fn limit_in_units(row: LimitRow, forecast: Number) -> Limit {
   Limit { min: low, max: high }
 }
 
-// Returns a mistake for each entry that clashes and has no clash anywhere below it. Its children
-// then need no more than they allow, so one of its own limits is at fault, and it has a row.
-fn find_clashes(
-  tree: Tree,
-  limits: Limits,
-  rows: [LimitRow],
-  named: [Int],
-) -> List<(Size, Mistake)> {
+// Gives each row's entry its limit in units, or fails with each row that no figure could keep.
+fn limits_in_units(input: Hierarchy, rows: [LimitRow], named: [Int]) -> Limits {
+  proved require named.size == rows.size and are_named(named, input.entries, rows)
+  claim if succeeds { are_limits_of(result, input.entries, rows) }
+  claim if succeeds { are_as_strict(result, input.entries, rows, named, rows.size) }
   claim every figures: [Int] {
     every parts: Int {
-      if is_possible(tree, limits, figures, parts) { result.is_empty() }
+      if is_allowed(input.tree, figures) and is_witness(input.entries, rows, figures, parts) {
+        succeeds and keeps_limits(result, figures, parts)
+      }
     }
   }
 
+  prove every figures: [Int] {
+    if is_allowed(input.tree, figures) {
+      every entry in 0..figures.size { figures[entry] >= 0 }
+    }
+  } by {
+    none_is_negative(input.tree, figures, 0)
+  }
+
+  var linked = Limits(), found = List<(Size, Mistake)>()
+  for at, row in rows {
+    invariant come_from_rows(linked, input.entries, rows, named, at)
+    invariant if found.is_empty() { are_as_strict(linked, input.entries, rows, named, at) }
+    invariant every figures: [Int] {
+      every parts: Int {
+        if is_allowed(input.tree, figures) and is_witness(input.entries, rows, figures, parts) {
+          found.is_empty() and keeps_limits(linked, figures, parts)
+        }
+      }
+    }
+
+    linked[named[at]] = limit_in_units(row, input.entries[named[at]].forecast) catch mistake {
+      found.push((row.line, mistake))
+      continue
+    }
+  }
+
+  if not found.is_empty() { fail Malformed { mistakes: found } }
+  linked
+}
+
+// Fails with each entry that clashes and has no clash anywhere below it. Its children then need no
+// more than they allow, so one of its own limits is at fault, and it has a row.
+fn refuse_clashes(input: Hierarchy, limits: Limits, rows: [LimitRow], named: [Int]) {
+  proved require named.size == rows.size and are_named(named, input.entries, rows)
+  claim if fails Malformed { mistakes, .. } { only_parents_clash(mistakes, input) }
+  claim every figures: [Int] {
+    every parts: Int {
+      if is_possible(input.tree, limits, figures, parts) { succeeds }
+    }
+  }
+
+  tree = input.tree
   ranges = ranges_of(tree, limits)
   var has_clash_below = List.filled(tree.size(), false)
   for entry in reverse 0..tree.size() {
@@ -201,79 +196,74 @@ fn find_clashes(
     }
   }
 
-  found
+  if not found.is_empty() { fail Malformed { mistakes: found } }
 }
 
-pub fn link(input: Hierarchy, rows: [LimitRow]) -> Limits {
-  // No limit is dropped, changed or put on another entry.
-  claim if succeeds { are_limits_of(result, input.entries, rows) }
+// The rest of this file defines the terms in which `link` states its rules.
 
-  // No percentage is loosened by its rounding.
-  claim every figures: [Int] {
-    every parts: Int {
-      if succeeds
-          and parts > 0
-          and figures.size == input.entries.size
-          and keeps_limits(result, figures, parts) {
-        keeps_rows(input.entries, rows, figures, parts)
+spec fn is_end_of(end: Integer?, written: Bound?, side: Side, forecast: Number) -> Bool {
+  some(bound) = written else return end is none
+  end is some(units) and bound.comes_to(side, forecast, units.value())
+}
+
+spec fn is_limit_of(limit: Limit, row: LimitRow, forecast: Number) -> Bool {
+  is_end_of(limit.min, row.min, :min, forecast) and is_end_of(limit.max, row.max, :max, forecast)
+}
+
+// Each row's limit is on the entry with that name, and goes by that entry's own forecast. There are
+// no others.
+spec fn are_limits_of(limits: Limits, entries: [Entry], rows: [LimitRow]) -> Bool {
+  (every row in rows {
+    any at, entry in entries {
+      entry.name == row.name
+        and limits.get(at) is some(limit)
+        and is_limit_of(limit, row, entry.forecast)
+    }
+  })
+    and every at, limit in limits {
+      0 <= at < entries.size and any row in rows {
+        entries[at].name == row.name and is_limit_of(limit, row, entries[at].forecast)
       }
+    }
+}
+
+spec fn have_good_names(entries: [Entry], rows: [LimitRow]) -> Bool {
+  rows.all_distinct(row => row.name) and every row in rows {
+    any entry in entries { entry.name == row.name }
+  }
+}
+
+spec fn has_percentage(row: LimitRow) -> Bool {
+  row.min is some(:percent(_)) or row.max is some(:percent(_))
+}
+
+// The figure keeps the row as it's written, with no percentage rounded.
+spec fn keeps_row(row: LimitRow, forecast: Number, figure: Int, parts: Int) -> Bool {
+  (if row.min is some(low) { low.allows(:min, forecast, figure, parts) })
+    and (if row.max is some(high) { high.allows(:max, forecast, figure, parts) })
+}
+
+// The figures are in `parts`ths of a unit, so they can stand for any fractions.
+spec fn keeps_rows(entries: [Entry], rows: [LimitRow], figures: [Int], parts: Int) -> Bool {
+  parts > 0 and figures.size == entries.size and every row in rows {
+    every at, entry in entries {
+      if entry.name == row.name { keeps_row(row, entry.forecast, figures[at], parts) }
     }
   }
+}
 
-  // Limits that some figures could keep aren't refused.
-  claim every figures: [Int] {
-    every parts: Int {
-      if have_good_names(input.entries, rows)
-          and is_allowed(input.tree, figures)
-          and is_witness(input.entries, rows, figures, parts) {
-        succeeds
-      }
+// The figures show that the rows can be kept. If any row has a percentage they have to be whole,
+// since there may be no whole number between two percentages.
+spec fn is_witness(entries: [Entry], rows: [LimitRow], figures: [Int], parts: Int) -> Bool {
+  keeps_rows(entries, rows, figures, parts)
+    and (parts == 1 or every row in rows { not has_percentage(row) })
+}
+
+// A clash's message speaks of the entries below, so it's only given to an entry that has some.
+spec fn only_parents_clash(mistakes: [(Size, Mistake)], input: Hierarchy) -> Bool {
+  every found in mistakes {
+    if found.1 is :max_too_low(name, _, _) | :min_too_high(name, _, _) {
+      any at, entry in input.entries { entry.name == name and not input.tree.is_store(at) }
     }
   }
-
-  // A store is never said to have entries below it.
-  claim if fails Malformed { mistakes, .. } { only_parents_clash(mistakes, input) }
-
-  prove every figures: [Int] {
-    if is_allowed(input.tree, figures) {
-      every entry in 0..figures.size { figures[entry] >= 0 }
-    }
-  } by {
-    none_is_negative(input.tree, figures, 0)
-  }
-
-  named = find_entries(input.entries, rows)
-  var linked = Limits(), found = List<(Size, Mistake)>()
-  for at, row in rows {
-    invariant every entry, limit in linked {
-      any done in 0..at {
-        named[done] == entry and is_limit_of(limit, rows[done], input.entries[entry].forecast)
-      }
-    }
-
-    invariant every figures: [Int] {
-      every parts: Int {
-        if is_allowed(input.tree, figures) and is_witness(input.entries, rows, figures, parts) {
-          found.is_empty() and keeps_limits(linked, figures, parts)
-        }
-      }
-    }
-
-    invariant if found.is_empty() {
-      every done in 0..at {
-        linked.get(named[done]) is some(limit)
-          and is_as_strict(limit, rows[done], input.entries[named[done]].forecast)
-      }
-    }
-
-    linked[named[at]] = limit_in_units(row, input.entries[named[at]].forecast) catch mistake {
-      found.push((row.line, mistake))
-      continue
-    }
-  }
-
-  if not found.is_empty() { fail Malformed { mistakes: found } }
-  clashes = find_clashes(input.tree, linked, rows, named)
-  if not clashes.is_empty() { fail Malformed { mistakes: clashes } }
-  linked
 }

@@ -1,6 +1,7 @@
 import random
 import ./helpers { FewCounts, hierarchy_of, mistakes_of, parent_in, tree_of }
 import ./model { Listed, Value, tenths }
+import ./tree { Tree }
 
 const forecasts = """
   All,,1,1

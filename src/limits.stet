@@ -14,7 +14,11 @@ pub fn are_in_order(low: Integer?, high: Integer?) -> Bool {
   not (low is some(least) and high is some(most) and least.compare(most) > 0)
 }
 
-pub fn is_below_zero(end: Integer?) -> Bool { end is some(units) and units.sign() < 0 }
+pub fn is_below_zero(end: Integer?) -> Bool {
+  claim result == (end is some(units) and units.value() < 0)
+
+  end is some(units) and units.sign() < 0
+}
 
 pub fn limit_of(limits: Limits, entry: Int) -> Limit {
   // The table and its claim both use this, so they'd share a slip in it.
