@@ -11,7 +11,7 @@ import ./limits {
 import ./limits_file { LimitRow }
 import ./mistakes { Malformed, Mistake }
 import ./number { Number }
-import ./problem { is_allowed, none_is_negative }
+import ./tree { is_allowed, none_is_negative }
 
 part proofs/limit_rows
 

@@ -1,7 +1,6 @@
 // The limits that a planner puts on entries' figures, and the room that they leave.
 import big { Integer }
-import ./problem { is_allowed }
-import ./tree { Tree }
+import ./tree { Tree, is_allowed }
 
 // Both ends are in whole units, and none is no limit. A percentage of a negative forecast can put
 // the min below zero. No figure could keep such a max, so a store's limits never clash.

@@ -1,7 +1,7 @@
 // The least-squares problem, what its best fit is, and a check that recognizes it.
 import big { Integer }
 import ./limits { Limits, are_in_order, keeps_limits, limit_of }
-import ./tree { Tree, values }
+import ./tree { Tree, is_allowed, none_is_negative, values }
 
 part proofs/problem
 
@@ -22,13 +22,6 @@ pub data Problem {
     and weights.size == tree.size()
     and unit.sign() > 0
     and weights.all(weight => weight.sign() > 0)
-
-// The figures add up, and no store is below zero.
-pub spec fn is_allowed(tree: Tree, figures: [Int]) -> Bool {
-  tree.adds_up(figures) and every entry in 0..tree.size() {
-    if tree.is_store(entry) { figures[entry] >= 0 }
-  }
-}
 
 // The sum of each squared change times its weight, over the first `count` entries. The figures are
 // in `parts`ths of a tick, so they can stand for any fractions.

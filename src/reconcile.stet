@@ -4,10 +4,10 @@ import ./forecast_file { Entry }
 import ./hierarchy { Hierarchy }
 import ./limits { Limits, keeps_limits }
 import ./number { Number, ten_to }
-import ./problem { Problem, none_is_negative }
+import ./problem { Problem }
 import ./rounding { is_rounding, is_safe_rounding, round_to_units }
 import ./solver
-import ./tree { Tree, values }
+import ./tree { Tree, none_is_negative, values }
 
 part proofs/reconcile
 

@@ -10,8 +10,8 @@
 import big { Integer }
 import ./holds
 import ./limits { Limits, Range, keeps_limits, ranges_of }
-import ./problem { Problem, accurate_places, is_allowed }
-import ./tree { total, values }
+import ./problem { Problem, accurate_places }
+import ./tree { is_allowed, total, values }
 
 // Returns how many decimal places a tick needs for the solver to be accurate enough.
 //

@@ -50,6 +50,13 @@ pub spec fn Tree.adds_up(self, figures: [Int]) -> Bool {
   figures.size == @size() and every entry in 0..@size() { @adds_up_at(figures, entry) }
 }
 
+// The figures add up, and no store is below zero.
+pub spec fn is_allowed(tree: Tree, figures: [Int]) -> Bool {
+  tree.adds_up(figures) and every entry in 0..tree.size() {
+    if tree.is_store(entry) { figures[entry] >= 0 }
+  }
+}
+
 pub fn total(figures: [Integer]) -> Integer {
   claim result.value() == values(figures).sum()
 

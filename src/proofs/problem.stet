@@ -56,14 +56,6 @@ spec fn Problem.all_rest(self, figures: [Int], prices: [Int], tolerance: Int, co
   }
 }
 
-pub proof fn none_is_negative(shape: Tree, figures: [Int], first: Int) {
-  require is_allowed(shape, figures) and 0 <= first <= figures.size
-  claim every entry in first..figures.size { figures[entry] >= 0 }
-  decreases figures.size - first
-
-  if first < figures.size { none_is_negative(shape, figures, first + 1) }
-}
-
 spec fn moves_to(rival: [Int], parts: Int, figures: [Int]) -> [Int] {
   claim result.size == min(rival.size, figures.size)
   claim every i in 0..result.size { result[i] == rival[i] - parts * figures[i] }
