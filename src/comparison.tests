@@ -66,7 +66,7 @@ fn expect_the_models_table(rows: [Listed], seed: u64, has_limits: Bool = false) 
   file = untidy_csv(cells, edit rng)
   limits_file = if has_limits { some(untidy_limits(listed, edit rng).into_bytes()) } else { none }
   var fit = model.exact_fit(nodes) else {
-    expect table_text(file, limits_file) fails Malformed { is_in_limits: true, .. }
+    expect table_text(file, limits_file) fails Malformed { file: :limits, .. }
     return
   }
 

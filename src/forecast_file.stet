@@ -45,7 +45,7 @@ pub fn read_entries(bytes: [u8]) -> Forecasts {
   claim if succeeds { is_read_whole(result.entries, bytes) }
   claim if succeeds { result.has_limit_columns == heads_limits(bytes) }
 
-  forecasts = read_sheet<Entry>(bytes, entry_columns)
+  forecasts = read_sheet<Entry>(bytes, :forecasts, entry_columns)
   has_limit_columns = forecasts.has_columns(limit_columns)
   Forecasts { entries: take forecasts.records, has_limit_columns }
 }

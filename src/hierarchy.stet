@@ -104,7 +104,7 @@ fn find_parents(entries: [Entry]) -> List<Int?> {
     }
   }
 
-  if not found.is_empty() { fail Malformed { mistakes: found } }
+  if not found.is_empty() { fail Malformed { file: :forecasts, mistakes: found } }
   parents
 }
 
@@ -180,11 +180,14 @@ pub fn link(entries: [Entry]) -> Hierarchy {
     if is_well_formed(entries, levels) { succeeds }
   }
 
-  if entries.is_empty() { fail Malformed { mistakes: [(1, :no_entries)] } }
+  if entries.is_empty() {
+    fail Malformed { file: :forecasts, mistakes: [(1, :no_entries)] }
+  }
+
   parents = find_parents(entries)
 
   cycles = find_cycles(entries, parents)
-  if not cycles.is_empty() { fail Malformed { mistakes: cycles } }
+  if not cycles.is_empty() { fail Malformed { file: :forecasts, mistakes: cycles } }
 
   (shape, order) = number_by_level(parents)
   linked = order.map(at => entries[at])

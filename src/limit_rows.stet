@@ -87,7 +87,7 @@ fn find_entries(entries: [Entry], rows: [LimitRow]) -> List<Int> {
     }
   }
 
-  if not found.is_empty() { fail Malformed { mistakes: found } }
+  if not found.is_empty() { fail Malformed { file: :limits, mistakes: found } }
   named
 }
 
@@ -159,7 +159,7 @@ fn limits_in_units(input: Hierarchy, rows: [LimitRow], named: [Int]) -> Limits {
     }
   }
 
-  if not found.is_empty() { fail Malformed { mistakes: found } }
+  if not found.is_empty() { fail Malformed { file: :limits, mistakes: found } }
   linked
 }
 
@@ -196,7 +196,7 @@ fn refuse_clashes(input: Hierarchy, limits: Limits, rows: [LimitRow], named: [In
     }
   }
 
-  if not found.is_empty() { fail Malformed { mistakes: found } }
+  if not found.is_empty() { fail Malformed { file: :limits, mistakes: found } }
 }
 
 // The rest of this file defines the terms in which `link` states its rules.

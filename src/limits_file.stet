@@ -65,5 +65,5 @@ LimitRow is Record {
 pub fn read_limits(bytes: [u8]) -> List<LimitRow> {
   claim if succeeds { is_read_whole(result, bytes) }
 
-  read_sheet<LimitRow>(bytes, limit_columns).records
+  read_sheet<LimitRow>(bytes, :limits, limit_columns).records
 }

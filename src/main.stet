@@ -8,7 +8,6 @@ import ./forecast_file
 import ./hierarchy
 import ./limit_rows
 import ./limits_file
-import ./mistakes { Malformed }
 import ./reconcile
 import ./report
 
@@ -42,10 +41,7 @@ fn reconciled_table(bytes: [u8], limit_bytes: [u8]? = none) -> Table uses nothin
     return Table { text, ignores_limits: has_limit_columns }
   }
 
-  limits = limit_rows.link(input, limits_file.read_limits(given)) catch malformed {
-    fail Malformed { ..malformed, is_in_limits: true }
-  }
-
+  limits = limit_rows.link(input, limits_file.read_limits(given))
   text = report.table_of(input, limits, reconcile.reconcile(input, limits))
   Table { text, ignores_limits: false }
 }
@@ -73,9 +69,8 @@ fn print_reconciled(bytes: [u8], limit_bytes: [u8]?) -> u8 {
   }
 
   output = reconciled_table(bytes, limit_bytes) catch malformed {
-    prefix = if malformed.is_in_limits { "limits " } else { "" }
     for (line, mistake) in malformed.mistakes {
-      _ = report_error(1, "{prefix}line {line}: {mistake.message()}")
+      _ = report_error(1, "{malformed.file.line_label} {line}: {mistake.message()}")
     }
 
     return 1

@@ -26,8 +26,14 @@ pub type Mistake =
   | max_too_low(name: Text, max: Integer, needed: Integer)
   | min_too_high(name: Text, min: Integer, allowed: Integer)
 
+// The planner's files, and what a message calls a line of each.
+pub table File | line_label: Str {
+  forecasts    | "line"
+  limits       | "limits line"
+}
+
 // The failure for a file that can't be reconciled. Each mistake comes with its line.
-pub data Malformed { mistakes: List<(Size, Mistake)>, is_in_limits: Bool = false }
+pub data Malformed { file: File, mistakes: List<(Size, Mistake)> }
 
 pub fn Mistake.message(self) -> Text {
   match self {

@@ -1,7 +1,7 @@
 // Reads any of a planner's CSV files: a header, and a record for each row below it.
 import csv
 import unicode
-import ./mistakes { Malformed, Mistake }
+import ./mistakes { File, Malformed, Mistake }
 import ./number { Number }
 
 // A file that was accepted. `header` has the columns' names, in lower case and without the spaces
@@ -119,7 +119,7 @@ fn refuse_hidden_rows(row: [Text], column_count: Size) {
 }
 
 // Returns the columns' names, which have to include each of `columns` just once.
-fn read_header(edit reader: csv.Reader, columns: [Text]) -> List<Text> {
+fn read_header(edit reader: csv.Reader, file: File, columns: [Text]) -> List<Text> {
   proved require is_plain(reader) and columns.size > 0
   claim is_plain(reader)
   claim if succeeds {
@@ -143,7 +143,7 @@ fn read_header(edit reader: csv.Reader, columns: [Text]) -> List<Text> {
 
   missing = columns.filter(column => not header.has(column))
   if not missing.is_empty() {
-    fail Malformed { mistakes: missing.map(column => (reader.line, :missing_column(column))) }
+    fail Malformed { file, mistakes: missing.map(column => (reader.line, :missing_column(column))) }
   }
 
   header
@@ -167,13 +167,14 @@ pub spec fn is_read_whole<T: Record>(records: [T], bytes: [u8]) -> Bool {
 }
 
 // Fails with the header's mistakes, or else with one for each row that has any.
-pub fn read_sheet<T: Record + Owned>(bytes: [u8], columns: [Text]) -> Sheet<T> {
+pub fn read_sheet<T: Record + Owned>(bytes: [u8], file: File, columns: [Text]) -> Sheet<T> {
   proved require columns.size > 0
   claim if succeeds { is_read_whole(result.records, bytes) }
   claim if succeeds { bytes_of(result.header) == names_in(rows_in(bytes)[0]) }
   claim if succeeds { result.has_columns(columns) }
 
-  text = bytes.utf8() else fail Malformed { mistakes: [(first_invalid_line(bytes), :not_utf8)] }
+  text = bytes.utf8()
+    else fail Malformed { file, mistakes: [(first_invalid_line(bytes), :not_utf8)] }
   strict = without_spaces_around_quotes(text)
   spec rows = filled_rows(csv.without_bom(strict, true))
 
@@ -181,7 +182,7 @@ pub fn read_sheet<T: Record + Owned>(bytes: [u8], columns: [Text]) -> Sheet<T> {
   var reader = csv.reader(strict, ',')
   var header = List<Text>(), records = List<T>(), found = List<(Size, Mistake)>()
   {
-    header = read_header(edit reader, columns)
+    header = read_header(edit reader, file, columns)
     while next_filled_row(edit reader) {
       invariant if found.is_empty() {
         records.size < rows.size
@@ -208,7 +209,7 @@ pub fn read_sheet<T: Record + Owned>(bytes: [u8], columns: [Text]) -> Sheet<T> {
     }
   }
 
-  if not found.is_empty() { fail Malformed { mistakes: found } }
+  if not found.is_empty() { fail Malformed { file, mistakes: found } }
   Sheet { header, records }
 }
 

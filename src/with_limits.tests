@@ -316,6 +316,19 @@ test "malformed or clashing limits get their reasons and no figures" with scenar
   })
 }
 
+test "a wrong header or encoding is blamed on the limits file that has it" with scenarios {
+  (contents, message) = each(
+    (concat(["name,max\n"]), "line 1: the header has no column \"min\""),
+    (concat(["name,min,max,Max\n"]), "line 1: two columns have the same name"),
+    (concat(["name,min,max\nZ", [0xfc], "rich,,\n"]), "line 2: the text isn't UTF-8"),
+  )
+  with_tool(() => {
+    write_file("l.csv", contents)
+    expect run_command("in --limits l.csv")
+      == CommandResult { exit_code: 1, stderr: "reconcile: limits {message}\n" }
+  })
+}
+
 test "the forecast file's mistakes keep the limits' from being reported" with scenarios {
   (rows, limits, messages) = each(
     ("a,a,1,1", "name\n", "line 2: the parents go in a circle: a -> a"),
