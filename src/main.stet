@@ -7,6 +7,7 @@ import system
 import ./forecast_file
 import ./hierarchy
 import ./limit_rows
+import ./limits { Limits }
 import ./limits_file
 import ./reconcile
 import ./report
@@ -36,14 +37,18 @@ fn reconciled_table(bytes: [u8], limit_bytes: [u8]? = none) -> Table uses nothin
     (hierarchy.link(forecasts.entries), forecasts.has_limit_columns)
   }
 
-  some(given) = limit_bytes else {
-    text = report.table_of(input, none, reconcile.reconcile(input))
-    return Table { text, ignores_limits: has_limit_columns }
+  limits = match limit_bytes {
+    some(given) => limit_rows.link(input, limits_file.read_limits(given))
+    none => Limits()
   }
 
-  limits = limit_rows.link(input, limits_file.read_limits(given))
-  text = report.table_of(input, limits, reconcile.reconcile(input, limits))
-  Table { text, ignores_limits: false }
+  // A limits file gets its columns in the table, even if it has only a header.
+  has_limits_file = limit_bytes is not none
+  outcomes = reconcile.reconcile(input, limits)
+  Table {
+    text: report.table_of(input, limits, outcomes, shows_limits: has_limits_file),
+    ignores_limits: has_limit_columns and not has_limits_file,
+  }
 }
 
 // Prints the message on standard error, with any control characters escaped, and returns the code.

@@ -54,7 +54,7 @@ spec fn is_limit_shown(cells: [Text], limit: Limit, whole: Integer) -> Bool {
     and (cells[2] == "-") == (not is_at_min and not is_at_max)
 }
 
-// `limit` is none if there's no limits file.
+// `limit` is none if the table has no columns for limits.
 spec fn is_row_of(row: [Text], entry: Entry, limit: Limit?, outcome: Outcome, level: Int) -> Bool {
   row.size == (if limit is none { 5 } else { 8 })
     and is_indented(row[0], entry.name, level)
@@ -65,8 +65,8 @@ spec fn is_row_of(row: [Text], entry: Entry, limit: Limit?, outcome: Outcome, le
     and if limit is some(given) { is_limit_shown(row[5..], given, outcome.whole) }
 }
 
-spec fn is_header(row: [Text], has_limits: Bool) -> Bool {
-  if not has_limits {
+spec fn is_header(row: [Text], shows_limits: Bool) -> Bool {
+  if not shows_limits {
     return row == ["name", "weight", "original", "fractional", "final"]
   }
 
@@ -77,16 +77,17 @@ spec fn is_header(row: [Text], has_limits: Bool) -> Bool {
 spec fn is_table_of(
   rows: [List<Text>],
   input: Hierarchy,
-  limits: Limits?,
+  limits: Limits,
   outcomes: [Outcome],
+  shows_limits: Bool,
   places: [Place],
 ) -> Bool {
   is_outline(input.tree, places)
     and outcomes.size == input.entries.size
     and rows.size == places.size + 1
-    and is_header(rows[0], limits is not none)
+    and is_header(rows[0], shows_limits)
     and every at, place in places {
-      limit = if limits is some(given) { some(limit_of(given, place.entry)) } else { none }
+      limit = if shows_limits { some(limit_of(limits, place.entry)) } else { none }
       is_row_of(rows[at + 1], input.entries[place.entry], limit, outcomes[place.entry], place.level)
     }
 }
@@ -153,33 +154,46 @@ fn row_of(entry: Entry, limit: Limit?, outcome: Outcome, level: Int) -> List<Tex
   row
 }
 
-fn rows_of(input: Hierarchy, limits: Limits?, outcomes: [Outcome]) -> List<List<Text>> {
+fn rows_of(
+  input: Hierarchy,
+  limits: Limits,
+  outcomes: [Outcome],
+  shows_limits: Bool,
+) -> List<List<Text>> {
   proved require outcomes.size == input.entries.size
-  claim is_table_of(result, input, limits, outcomes, outline_of(input.tree))
+  claim is_table_of(result, input, limits, outcomes, shows_limits, outline_of(input.tree))
 
   var rows: List<List<Text>> = [["name", "weight", "original", "fractional", "final"]]
-  if limits is not none { rows[0].append(["min", "max", "at"]) }
+  if shows_limits { rows[0].append(["min", "max", "at"]) }
 
   places = outline_of(input.tree)
   for at, place in places {
-    invariant rows.size == at + 1 and is_header(rows[0], limits is not none)
+    invariant rows.size == at + 1 and is_header(rows[0], shows_limits)
 
-    limit = if limits is some(given) { some(limit_of(given, place.entry)) } else { none }
+    limit = if shows_limits { some(limit_of(limits, place.entry)) } else { none }
     rows.push(row_of(input.entries[place.entry], limit, outcomes[place.entry], place.level))
   }
 
   rows
 }
 
-// Each entry is followed by its children, indented and in the file's order. `limits` is none if
-// there's no limits file, and then the table has no columns for them.
-pub fn table_of(input: Hierarchy, limits: Limits?, outcomes: [Outcome]) -> Text {
+// The names are in the first column.
+fn alignment_of(column: Int) -> unicode.Align {
+  if column == 0 { :left } else { :right }
+}
+
+// Each entry is followed by its children, indented and in the file's order.
+pub fn table_of(input: Hierarchy, limits: Limits, outcomes: [Outcome], shows_limits: Bool) -> Text {
   // Figures that break a rule, or that are another hierarchy's, can't be printed.
-  proved require is_reconciled(input, limits else Limits(), outcomes)
+  proved require is_reconciled(input, limits, outcomes)
+
+  // The columns for limits can only be left out if there are none.
+  proved require shows_limits or limits.is_empty()
   claim any unicode.format_table(rows, _) returned text {
-    result == text and is_table_of(rows, input, limits, outcomes, outline_of(input.tree))
+    result == text
+      and is_table_of(rows, input, limits, outcomes, shows_limits, outline_of(input.tree))
   }
 
-  alignments: List<unicode.Align> = [:left, :right, :right, :right, :right, :right, :right, :right]
-  unicode.format_table(rows_of(input, limits, outcomes), alignments)
+  cells = rows_of(input, limits, outcomes, shows_limits)
+  unicode.format_table(cells, List.filled_by(cells[0].size, column => alignment_of(column)))
 }

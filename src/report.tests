@@ -2,7 +2,9 @@ import ./helpers { hierarchy_of, number_of }
 
 fn table_for(rows: Str) -> List<Text> {
   input = hierarchy_of(rows)
-  table_of(input, none, reconcile.reconcile(input)).lines().map(line => "{line}")
+  table_of(input, Limits(), reconcile.reconcile(input), shows_limits: false)
+    .lines()
+    .map(line => "{line}")
 }
 
 fn shown(fractional: Str, whole: Int) -> Text {
