@@ -122,12 +122,6 @@ spec fn stands_for(posed: Problem, input: Hierarchy, weight_places: Int) -> Bool
   }
 }
 
-fn solver_places(input: Hierarchy, limits: Limits, weights: [Integer]) -> Size {
-  if limits.is_empty() { return solver.places_needed(weights) }
-  sizes = input.entries.map(entry => entry.forecast.rounded(0).digits.abs().add_int(1))
-  solver.places_needed_for_limits(weights, solver.ceiling_of(sizes, Integer.from_int(1), limits))
-}
-
 // Returns the hierarchy's problem in whole numbers, and how many decimal places a tick has.
 fn pose(input: Hierarchy, limits: Limits) -> (Problem, Size) {
   claim result.0.unit.value() == ten_to(result.1) and identical(result.0.limits, limits)
@@ -140,7 +134,8 @@ fn pose(input: Hierarchy, limits: Limits) -> (Problem, Size) {
   }
 
   weights = input.entries.map(entry => entry.weight.scaled(weight_places))
-  places = max(forecast_places, solver_places(input, limits, weights))
+  solver_places = solver.places_needed(weights, limits, at => input.entries[at].forecast)
+  places = max(forecast_places, solver_places)
   posed = Problem {
     tree: input.tree,
     unit: number.power_of_ten(places),

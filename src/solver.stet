@@ -10,18 +10,50 @@
 import big { Integer }
 import ./holds
 import ./limits { Limits, Range, keeps_limits, ranges_of }
+import ./number { Number }
 import ./problem { Problem, accurate_places }
 import ./tree { is_allowed, total, values }
 
-// Returns how many decimal places a tick needs for the solver to be accurate enough.
-//
+// The solver's two ways to find the best fit. Each needs its own precision.
+type Method = without_limits | within_limits
+
+fn method_for(limits: Limits) -> Method {
+  if limits.is_empty() { :without_limits } else { :within_limits }
+}
+
+// Returns how many decimal places a tick needs for `best_fit` to be accurate enough. There's a
+// weight for each entry, and `forecast_of` gives an entry's forecast in units.
+pub fn places_needed(weights: [Integer], limits: Limits, forecast_of: fn(Int) -> Number) -> Size {
+  match method_for(limits) {
+    :without_limits => places_without_limits(weights)
+    :within_limits => {
+      // There are no ticks yet, so this ceiling is worked out in whole units.
+      sizes = List.filled_by(weights.size, entry => whole_size_above(forecast_of(entry)))
+      places_within_limits(weights, ceiling_of(sizes, Integer.from_int(1), limits))
+    }
+  }
+}
+
+// Rounding can take up to a half off the forecast's size, and the added unit makes up for that.
+fn whole_size_above(forecast: Number) -> Integer { forecast.rounded(0).digits.abs().add_int(1) }
+
 // Each division is off by up to a tick. A parent adds up its stores' errors, and its weight
 // magnifies them in their slopes, so a slope may be off by a few times `entries * total weight`. A
 // store that such an error holds at zero can magnify it as much again. The check of the answer
 // needs one more factor of `entries`.
-pub fn places_needed(weights: [Integer]) -> Size {
+fn places_without_limits(weights: [Integer]) -> Size {
   growth = total(weights).mul_int(100 * weights.size)
   accurate_places + growth.mul(growth).mul_int(weights.size + 1).decimal().size
+}
+
+// `ceiling` is in units.
+//
+// A figure may be a few ticks from its limit for each bend at each level, so fewer than a few
+// times `entries^2`. The check multiplies that by a slope of up to a few times `ceiling * total
+// weight`, and compares it with its tolerance squared, which takes two more factors of `entries`.
+fn places_within_limits(weights: [Integer], ceiling: Integer) -> Size {
+  growth = total(weights).mul(ceiling).mul(Integer.from_int(weights.size + 1).pow(4)).mul_int(1000)
+  2 * accurate_places + growth.decimal().size
 }
 
 // Returns a bound on every figure of the best fit, with a unit to spare if there are limits. It's
@@ -29,21 +61,11 @@ pub fn places_needed(weights: [Integer]) -> Size {
 //
 // A store is only above zero if it or an entry above it is at its min or no higher than its
 // forecast, or else lowering it would fit better. So those add up to the company's figure or more.
-pub fn ceiling_of(forecasts: [Integer], unit: Integer, limits: Limits) -> Integer {
+fn ceiling_of(forecasts: [Integer], unit: Integer, limits: Limits) -> Integer {
   var ceiling = total(forecasts.map(forecast => forecast.abs())).add_int(1)
   for _, limit in limits { ceiling = ceiling.add(limit.lowest().add_int(1).mul(unit)) }
 
   ceiling
-}
-
-// Returns how many places a tick needs if there are limits. `ceiling` is in units.
-//
-// A figure may then be a few ticks from its limit for each bend at each level, so fewer than a few
-// times `entries^2`. The check multiplies that by a slope of up to a few times `ceiling * total
-// weight`, and compares it with its tolerance squared, which takes two more factors of `entries`.
-pub fn places_needed_for_limits(weights: [Integer], ceiling: Integer) -> Size {
-  growth = total(weights).mul(ceiling).mul(Integer.from_int(weights.size + 1).pow(4)).mul_int(1000)
-  2 * accurate_places + growth.decimal().size
 }
 
 // A figure as a function of its price: `base + give * price / scale`.
@@ -226,18 +248,16 @@ fn fit_within_limits(problem: Problem) -> Fit {
   fit
 }
 
-// The limits mustn't clash. The problem's unit has to have at least `places_needed` places, or
-// `places_needed_for_limits` if there are any.
+// The limits mustn't clash. The problem's unit has to have at least `places_needed` places.
 pub fn best_fit(problem: Problem) -> List<Integer> {
   claim is_allowed(problem.tree, values(result))
   claim keeps_limits(problem.limits, values(result), problem.unit.value())
   claim problem.is_best_fit(values(result))
   claim terminates
 
-  fit = if problem.limits.is_empty() {
-    fit_without_limits(problem)
-  } else {
-    fit_within_limits(problem)
+  fit = match method_for(problem.limits) {
+    :without_limits => fit_without_limits(problem)
+    :within_limits => fit_within_limits(problem)
   }
 
   if not problem.is_settled(fit.figures, fit.prices) { panic("the solver missed the best fit") }

@@ -1,5 +1,5 @@
 import random
-import ./helpers { ChildCount, FewCounts, integers, limits_of, parent_in, tree_of }
+import ./helpers { ChildCount, FewCounts, integers, limits_of, number_of, parent_in, tree_of }
 import ./limits { limit_of }
 import ./model
 import ./tree { Tree }
@@ -11,12 +11,7 @@ fn problem_of(
   ends: [(Int, Int?, Int?)] = [],
 ) -> Problem {
   given = limits_of(ends)
-  places = if ends.is_empty() {
-    places_needed(weights)
-  } else {
-    places_needed_for_limits(weights, ceiling_of(integers(forecasts), Integer.from_int(1), given))
-  }
-
+  places = places_needed(weights, given, at => number_of("{forecasts[at]}"))
   unit = Integer.from_int(10).pow(places)
   Problem {
     tree: shape,
