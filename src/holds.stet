@@ -19,7 +19,14 @@ data Bend { price: Integer, change: Integer, entry: Int, is_max: Bool }
 // two or more, in order of price. Those at one price have to keep their order.
 data Curve { least: Integer, bends: List<Bend> = [] }
 
-type Search { problem: read Problem, ceiling: Integer, bits: Size, held: List<Integer?> }
+// `one` is a give of one, which is 2^bits.
+type Search {
+  problem: read Problem,
+  ceiling: Integer,
+  bits: Size,
+  one: Integer,
+  held: List<Integer?>,
+}
 
 // Every entry gets a max that's at most the ceiling. That changes no best fit, and without it
 // the curves would run on to prices that grow with each level.
@@ -57,6 +64,64 @@ fn Search.store_curve(edit self, entry: Int) -> Curve {
 // A point on the sum of a parent's children's curves, and the give just after it.
 data Point { price: Integer, figure: Integer, give: Integer }
 
+// A walk up the sum of the children's curves, for the parent `entry`. `curve` is the parent's own
+// so far, and `give` is the give that it has just after `point`, unless it's still at its min.
+data Walk {
+  entry: Int,
+  lowest: Integer,
+  highest: Integer,
+  point: Point,
+  give: Integer,
+  is_at_min: Bool,
+  curve: Curve,
+}
+
+// The parent starts at its min if that's above the least that its children can add up to.
+fn Search.start_walk(edit self, entry: Int, children: Curve) -> Walk {
+  (lowest, zero) = (@problem.lowest(entry), Integer.from_int(0))
+  is_at_min = lowest.compare(children.least) > 0
+  if is_at_min { @held[entry] = lowest }
+
+  Walk {
+    entry,
+    curve: Curve { least: if is_at_min { lowest } else { children.least } },
+    lowest,
+    highest: @highest(entry),
+    point: Point { price: children.bends[0].price, figure: children.least, give: zero },
+    give: zero,
+    is_at_min,
+  }
+}
+
+// Returns the price at which the parent's own curve is at the walk's point.
+fn Search.own_price(self, walk: Walk) -> Integer {
+  walk.point.price.add(@pull(walk.entry, walk.point.figure))
+}
+
+// Turns at one of the children's bends. The parent's curve bends there too, unless it's at its min.
+fn Search.turn(edit self, edit walk: Walk, bend: Bend) {
+  walk.point.give = walk.point.give.add(bend.change)
+
+  // The parent's own weight makes it yield less than its children do.
+  give = @ratio(walk.point.give, @one.add(walk.point.give.mul(@problem.weights[walk.entry])))
+  if walk.is_at_min {
+    @pass(bend)
+  } else {
+    (price, change) = (@own_price(walk), give.sub(walk.give))
+    walk.curve.bends.push(Bend { price, change, entry: bend.entry, is_max: bend.is_max })
+  }
+
+  walk.give = give
+}
+
+// Returns the children's figure at the price `end`, where the walk's stretch ends.
+fn Search.figure_at(self, walk: Walk, end: Integer, is_last_stretch: Bool) -> Integer {
+  figure = walk.point.figure.add(end.sub(walk.point.price).mul(walk.point.give).shr(@bits))
+
+  // Limits that don't clash can be met, so only rounding leaves the last stretch short of the min.
+  if is_last_stretch and figure.compare(walk.lowest) < 0 { walk.lowest } else { figure }
+}
+
 // Moves the point up to `figure`, which it reaches by the price `end`, but for rounding.
 fn Search.move_to(self, edit point: Point, figure: Integer, end: Integer) {
   price = point.price.add(@ratio(figure.sub(point.figure), point.give))
@@ -64,59 +129,37 @@ fn Search.move_to(self, edit point: Point, figure: Integer, end: Integer) {
   point.figure = figure
 }
 
+fn Search.leave_min(self, edit walk: Walk, end: Integer) {
+  @move_to(edit walk.point, walk.lowest, end)
+  price = @own_price(walk)
+  walk.curve.bends.push(Bend { price, change: walk.give, entry: walk.entry, is_max: false })
+  walk.is_at_min = false
+}
+
+fn Search.reach_max(self, edit walk: Walk, end: Integer) {
+  @move_to(edit walk.point, walk.highest, end)
+  price = @own_price(walk)
+  walk.curve.bends.push(Bend { price, change: walk.give.neg(), entry: walk.entry, is_max: true })
+}
+
 // Walks up the sum of the children's curves, and returns the parent's own.
 fn Search.parent_curve(edit self, entry: Int, children: Curve) -> Curve {
-  (lowest, highest) = (@problem.lowest(entry), @highest(entry))
-  (zero, scale) = (Integer.from_int(0), Integer.from_int(1).shl(@bits))
-  var is_at_min = lowest.compare(children.least) > 0
-  var curve = Curve { least: if is_at_min { lowest } else { children.least } }
-  if is_at_min { @held[entry] = lowest }
-
-  var point = Point { price: children.bends[0].price, figure: children.least, give: zero }
-  var own_give = zero
+  var walk = @start_walk(entry, children)
   for at, bend in children.bends {
-    point.give = point.give.add(bend.change)
-
-    // The parent's own weight makes it yield less than its children do.
-    give = @ratio(point.give, scale.add(point.give.mul(@problem.weights[entry])))
-    if is_at_min {
-      @pass(bend)
-    } else {
-      price = point.price.add(@pull(entry, point.figure))
-      curve.bends.push(Bend {
-        price,
-        change: give.sub(own_give),
-        entry: bend.entry,
-        is_max: bend.is_max,
-      })
-    }
-
+    @turn(edit walk, bend)
     next = children.bends.get(at + 1) else break
-    var reached = point.figure.add(next.price.sub(point.price).mul(point.give).shr(@bits))
-
-    // Limits that don't clash can be met, so only rounding leaves the last stretch short of the
-    // min.
-    if at + 2 == children.bends.size and reached.compare(lowest) < 0 { reached = lowest }
-    if is_at_min and reached.compare(lowest) >= 0 {
-      @move_to(edit point, lowest, next.price)
-      price = point.price.add(@pull(entry, lowest))
-      curve.bends.push(Bend { price, change: give, entry, is_max: false })
-      is_at_min = false
-    }
-
-    if reached.compare(highest) > 0 {
-      @move_to(edit point, highest, next.price)
-      price = point.price.add(@pull(entry, highest))
-      curve.bends.push(Bend { price, change: give.neg(), entry, is_max: true })
+    reached = @figure_at(walk, next.price, is_last_stretch: at + 2 == children.bends.size)
+    if walk.is_at_min and reached.compare(walk.lowest) >= 0 { @leave_min(edit walk, next.price) }
+    if reached.compare(walk.highest) > 0 {
+      @reach_max(edit walk, next.price)
       break
     }
 
-    point.price = next.price
-    point.figure = reached
-    own_give = give
+    walk.point.price = next.price
+    walk.point.figure = reached
   }
 
-  curve
+  walk.curve
 }
 
 fn sum_of(edit curves: [Curve]) -> Curve {
@@ -136,7 +179,8 @@ fn sum_of(edit curves: [Curve]) -> Curve {
 pub fn find(problem: Problem, ceiling: Integer, scale: Integer) -> List<Integer?> {
   shape = problem.tree
   bits = scale.magnitude.bit_length()
-  var search = Search { problem, ceiling, bits, held: List.filled(shape.size(), none) }
+  one = Integer.from_int(1).shl(bits)
+  var search = Search { problem, ceiling, bits, one, held: List.filled(shape.size(), none) }
   var curves = List.filled(shape.size(), Curve { least: Integer.from_int(0) })
   for entry in reverse 0..shape.size() {
     curves[entry] = if shape.is_store(entry) {
