@@ -68,7 +68,7 @@ Rounding:
 
 The table:
 - Siblings are printed in the file's order. Past 16 levels the indent stops growing, and the level
-  is shown in brackets before the name.
+  is shown in brackets before the name. A control character in a name is shown as U+FFFD.
 - Numbers are shown without an exponent. Fractional figures are shown to four places, with a half
   going up, so as shown they may not add up in the last place. One that would look a whole unit from
   its final figure gets more places.
